@@ -1,0 +1,85 @@
+// How a ball runs down a finished ramp. It's all in whole numbers, so that every browser gets the
+// same times, and the sections' times add up exactly to the total.
+import ./ramp { Drops, Face, section_count }
+
+pub const section_width_m = 5
+const gravity_mm_per_s2 = 9800
+
+// A ball that stays within the limit, in meters a second, has the bonus taken off its time.
+pub data SlowZone { limit: u8, bonus_ms: u16 }
+pub type Surface = smooth | rough | slow(SlowZone)
+
+// The surfaces of the sections, which are the same for both players.
+pub type Course = List<Surface> where it.size == section_count
+
+// A ball's energy is the height, in millimeters, that it would have to fall to reach its speed.
+pub type Energy = Int where it >= 0
+
+// One ball's trip over one section. `bonus_ms` is what it earned there.
+pub data Crossing { drop: Face, entry: Energy, exit: Energy, rolling_ms: Int, bonus_ms: Int }
+
+pub fn Crossing.net_ms(self) -> Int { @rolling_ms - @bonus_ms }
+
+pub fn speed_mm_per_s(energy: Energy) -> Int { (2 * gravity_mm_per_s2 * energy).isqrt() }
+
+pub fn slope_length_mm(drop: Face) -> Int {
+  ((section_width_m * section_width_m + drop * drop) * 1_000_000).isqrt()
+}
+
+pub fn SlowZone.rewards(self, energy: Energy) -> Bool {
+  limit_mm_per_s = Int(@limit) * 1000
+  2 * gravity_mm_per_s2 * energy <= limit_mm_per_s * limit_mm_per_s
+}
+
+pub fn cross(surface: Surface, drop: Face, entry: Energy) -> Crossing {
+  // No ball gets stuck, and none gains more energy than its drop gives it.
+  claim 0 < result.exit <= entry + drop * 1000
+
+  // A bonus is only paid in a slow zone, to a ball that enters and leaves within the limit.
+  claim if result.bonus_ms != 0 {
+    surface is :slow(zone)
+      and speed_mm_per_s(entry) <= zone.limit * 1000
+      and speed_mm_per_s(result.exit) <= zone.limit * 1000
+  }
+
+  // A ball that's under the limit is always paid in full.
+  claim if surface is :slow(zone) and speed_mm_per_s(result.exit) < zone.limit * 1000 {
+    result.bonus_ms == zone.bonus_ms
+  }
+
+  gained = entry + drop * 1000
+  exit = if surface is :rough { gained / 2 } else { gained }
+  bonus_ms = if surface is :slow(zone) and zone.rewards(exit) { Int(zone.bonus_ms) } else { 0 }
+
+  // A ball's speed changes steadily on a straight slope, so it averages that of the two ends.
+  both_speeds = speed_mm_per_s(entry) + speed_mm_per_s(exit)
+  rolling_ms = (2000 * slope_length_mm(drop) + both_speeds / 2) / both_speeds
+  Crossing { drop, entry, exit, rolling_ms, bonus_ms }
+}
+
+// One ball's trip from a standstill to the finish.
+pub data Run { crossings: List<Crossing> }
+
+pub fn run(course: Course, drops: Drops) -> Run {
+  claim result.crossings.size == section_count
+  claim every i in 0..section_count {
+    result.crossings[i] == cross(course[i], drops[i], energy_before(result.crossings, i))
+  }
+
+  var crossings = List<Crossing>()
+  for i, drop in drops {
+    crossings.push(cross(course[i], drop, energy_before(crossings, i)))
+  }
+
+  Run { crossings }
+}
+
+fn energy_before(crossings: [Crossing], section: Int) -> Energy {
+  if section == 0 { 0 } else { crossings[section - 1].exit }
+}
+
+pub fn Run.total_ms(self) -> Int { @crossings.sum(crossing => crossing.net_ms()) }
+
+pub fn Run.bonus_ms(self) -> Int { @crossings.sum(crossing => crossing.bonus_ms) }
+
+pub fn Run.length_mm(self) -> Int { @crossings.sum(crossing => slope_length_mm(crossing.drop)) }

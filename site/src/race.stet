@@ -1,0 +1,36 @@
+// Two finished ramps, compared.
+import ./physics { Course, Run }
+import ./ramp { Drops, Section, section_count }
+
+pub type Outcome = won | lost | tied
+
+pub data Race { yours: Run, rivals: Run }
+
+pub fn Race.new(course: Course, yours: Drops, rivals: Drops) -> Race {
+  // Identical ramps always tie.
+  claim if yours == rivals { result.outcome() == :tied }
+
+  Race { yours: physics.run(course, yours), rivals: physics.run(course, rivals) }
+}
+
+// How much sooner your ball finishes. It's negative if the rival's is first.
+pub fn Race.lead_ms(self) -> Int { @rivals.total_ms() - @yours.total_ms() }
+
+// How much of that lead comes from one section.
+pub fn Race.gain_ms(self, section: Section) -> Int {
+  @rivals.crossings[section].net_ms() - @yours.crossings[section].net_ms()
+}
+
+pub fn Race.outcome(self) -> Outcome {
+  claim (result == :won) == (@yours.total_ms() < @rivals.total_ms())
+  claim (result == :lost) == (@yours.total_ms() > @rivals.total_ms())
+
+  lead = @lead_ms()
+  if lead > 0 { :won } else if lead < 0 { :lost } else { :tied }
+}
+
+// A ramp that wins in your lane would also win in the rival's.
+pub proof fn neither_lane_is_favored(course: Course, first: Drops, second: Drops) {
+  claim (Race(course, first, second).outcome() == :won)
+    == (Race(course, second, first).outcome() == :lost)
+}
