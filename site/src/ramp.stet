@@ -31,6 +31,8 @@ pub fn Ramp.discards_left(self) -> Int { max_discards - @discards.size }
 
 pub fn Ramp.rolls_taken(self) -> Int { @placed_count() + @discards.size }
 
+pub fn Ramp.rolls_left(self) -> Int { section_count + max_discards - @rolls_taken() }
+
 // How many rolls of this face the player has taken, whether placed or discarded.
 pub spec fn Ramp.count_of(self, face: Face) -> Int {
   @sections.count(drop => drop == some(face)) + @discards.count(roll => roll == face)
@@ -73,6 +75,12 @@ pub fn Ramp.play(edit self, roll: Face, move: Move) {
     :place(section) => @sections[section] = roll
     :discard => @discards.push(roll)
   }
+}
+
+pub fn Ramp.after(self, roll: Face, move: Move) -> Ramp {
+  var next = self
+  next.play(roll, move)
+  next
 }
 
 // Whether every number that was placed in `earlier` is still in the same section.

@@ -1,0 +1,85 @@
+// The rival tries each move against futures that it makes up. It's given only the course, its own
+// ramp and the roll in hand, so it has no way to see the real rolls.
+import random { Rng }
+import ./physics { Course }
+import ./ramp { Drops, Face, Move, Ramp }
+
+// They differ only in how many futures they try for each move.
+pub table Rival | title: Str  | futures: Int {
+  galileo       | "Galileo"   | 1
+  bernoulli     | "Bernoulli" | 6
+  newton        | "Newton"    | 60
+}
+
+// What the rival expects its race time to be after a move.
+pub data Forecast { move: Move, average_ms: Int }
+
+pub fn Rival.forecasts(self, course: Course, ramp: Ramp, roll: Face) -> List<Forecast> {
+  claim result.map(forecast => forecast.move) == ramp.legal_moves()
+
+  // Every move faces the same futures, so that luck favors none of them.
+  var imagination = imagination_for(ramp, roll)
+  rolls_to_come = ramp.rolls_left() - 1
+  futures = List.filled_by(@futures, _ => imagine(edit imagination, rolls_to_come))
+
+  ramp.legal_moves()
+    .map(move => Forecast { move, average_ms: average_ms(course, ramp.after(roll, move), futures) })
+}
+
+pub fn choose(forecasts: [Forecast]) -> Move {
+  require not forecasts.is_empty()
+  claim any chosen in forecasts {
+    chosen.move == result and every other in forecasts { chosen.average_ms <= other.average_ms }
+  }
+
+  best = forecasts.min_by(forecast => forecast.average_ms) else panic("there are no forecasts")
+  best.move
+}
+
+// The seed is made from what's on the table, so the same position always gets the same move.
+fn imagination_for(ramp: Ramp, roll: Face) -> Rng {
+  var seed: Int = roll
+  for drop in ramp.sections { seed = seed * 7 + (drop else 0) }
+  random.new(-seed)
+}
+
+fn imagine(edit imagination: Rng, count: Int) -> List<Face> {
+  List.filled_by(count, _ => imagination.between(1, 6))
+}
+
+fn average_ms(course: Course, ramp: Ramp, futures: [List<Face>]) -> Int {
+  futures.sum(future => play_out(course, ramp, future)) / futures.size
+}
+
+// Finishes the ramp well with these rolls, and gives its time. It starts with the steepest drops
+// first, and swaps rolls until no swap helps. Those that are left over are the discards.
+fn play_out(course: Course, ramp: Ramp, future: [Face]) -> Int {
+  var order = future.sorted().reversed()
+  var best_ms = time_with(course, ramp, order)
+  loop {
+    earlier_ms = best_ms
+    for first in 0..order.size - ramp.discards_left() {
+      for second in first + 1..order.size {
+        if order[first] == order[second] { continue }
+        order.swap(first, second)
+        swapped_ms = time_with(course, ramp, order)
+        if swapped_ms < best_ms { best_ms = swapped_ms } else { order.swap(first, second) }
+      }
+    }
+
+    if best_ms == earlier_ms { return best_ms }
+  }
+}
+
+// The ramp's time if its empty sections took these rolls in order.
+fn time_with(course: Course, ramp: Ramp, order: [Face]) -> Int {
+  var energy = 0, total_ms = 0, used = 0
+  for section, placed in ramp.sections {
+    crossing = physics.cross(course[section], placed else order[used], energy)
+    if placed is none { used += 1 }
+    energy = crossing.exit
+    total_ms += crossing.net_ms()
+  }
+
+  total_ms
+}
