@@ -25,7 +25,11 @@ pub fn Ramp.new() -> Ramp {
 
 pub fn Ramp.placed_count(self) -> Int { @sections.count(drop => drop is not none) }
 
-pub fn Ramp.is_full(self) -> Bool { @sections.all(drop => drop is not none) }
+pub fn Ramp.is_full(self) -> Bool {
+  claim result == (every drop in @sections { drop is not none })
+
+  @placed_count() == section_count
+}
 
 pub fn Ramp.discards_left(self) -> Int { max_discards - @discards.size }
 
@@ -47,6 +51,7 @@ pub fn Ramp.allows(self, move: Move) -> Bool {
 
 pub fn Ramp.legal_moves(self) -> List<Move> {
   claim every move: Move { result.has(move) == @allows(move) }
+  claim if @rolls_left() > 0 { not result.is_empty() }
 
   var moves = List<Move>()
   for section in 0..section_count {

@@ -1,0 +1,92 @@
+// A game between you and the rival. Each turn, one roll goes to both of you. A player whose ramp is
+// already full still gets the roll, and spends a spare discard on it.
+import ./deal { Rolls, roll_count }
+import ./physics { Course }
+import ./race { Race }
+import ./ramp { Face, Move, Ramp }
+import ./rival { Forecast, Rival }
+
+pub data Turn { roll: Face, your_move: Move, rivals_move: Move, forecasts: List<Forecast> }
+
+// `rolls` is private, so no other file can look ahead in it.
+pub type Game {
+  pub readonly course: Course,
+  pub readonly rival: Rival,
+  pub readonly yours: Ramp,
+  pub readonly rivals: Ramp,
+  pub readonly turns: List<Turn>,
+  rolls: Rolls,
+}
+  // Both players receive exactly the same rolls: those that have been rolled so far.
+  claim @yours.rolls_taken() == @turns.size and @rivals.rolls_taken() == @turns.size
+  claim every face: Face {
+    @yours.count_of(face) == @turns.count(turn => turn.roll == face)
+      and @rivals.count_of(face) == @yours.count_of(face)
+  }
+  claim @turns.size <= roll_count
+  claim every i in 0..@turns.size { @turns[i].roll == @rolls[i] }
+
+pub fn Game.new(course: Course, rolls: Rolls, opponent: Rival) -> Game {
+  Game { course, rival: opponent, yours: Ramp(), rivals: Ramp(), turns: [], rolls }
+}
+
+pub fn Game.is_built(self) -> Bool { @yours.is_full() and @rivals.is_full() }
+
+// The roll that's waiting to be played.
+pub fn Game.roll(self) -> Face? {
+  // The dice never run out while a section is empty.
+  claim never panics
+
+  if @is_built() { none } else { @rolls[@turns.size] }
+}
+
+// Plays your move and the rival's. Returns false if yours isn't allowed.
+pub fn Game.play(edit self, your_move: Move) -> Bool {
+  claim result == (not old @is_built() and old @yours.allows(your_move))
+  claim if not result { identical(self, old self) }
+  claim if result and your_move is :place(section) { @yours.sections[section] == old @roll() }
+
+  // A placed number never moves.
+  claim @yours.keeps(old @yours) and @rivals.keeps(old @rivals)
+
+  roll = @roll() else return false
+  if not @yours.allows(your_move) { return false }
+
+  forecasts = @rival.forecasts(@course, @rivals, roll)
+  rivals_move = rival.choose(forecasts)
+  @yours.play(roll, your_move)
+  @rivals.play(roll, rivals_move)
+  @turns.push(Turn { roll, your_move, rivals_move, forecasts })
+  true
+}
+
+// The race, once both ramps are full.
+pub fn Game.race(self) -> Race? {
+  claim (result is not none) == @is_built()
+  claim if result is some(race) and @yours.sections == @rivals.sections { race.outcome() == :tied }
+
+  Race(@course, try @yours.finished(), try @rivals.finished())
+}
+
+// Two games may differ in every roll that's still to come, and in all of your moves. The rival
+// does the same in both.
+pub proof fn rival_never_peeks(first: Game, second: Game, first_move: Move, second_move: Move) {
+  require first.course == second.course and first.rival == second.rival
+  require first.rivals == second.rivals and first.roll() == second.roll()
+  require first.yours.allows(first_move) and second.yours.allows(second_move)
+  claim if first.after(first_move) returns one {
+    if second.after(second_move) returns other { one.rivals == other.rivals }
+  }
+}
+
+// Nobody is ever left holding a roll with nowhere to put it.
+pub proof fn nobody_gets_stuck(game: Game) {
+  require not game.is_built()
+  claim not game.yours.legal_moves().is_empty() and not game.rivals.legal_moves().is_empty()
+}
+
+fn Game.after(self, move: Move) -> Game {
+  var next = self
+  _ = next.play(move)
+  next
+}
