@@ -1,0 +1,23 @@
+// Helpers for the page's tests.
+import test_tabs { BrowserTab, css, open_tab }
+
+// Game 3 rolls 5, 4, 2, 4, 3, 3, 2, 5, 6 and 2. Sections 4 and 6 are rough, and sections 2 and 5
+// pay 0.2 s each, with limits of 10 and 13 m/s.
+pub fn open_game() -> BrowserTab { open_tab("/?game=3&rival=bernoulli") }
+
+// Each digit places a roll in that section, and each "d" discards one.
+pub fn play(tab: BrowserTab, moves: Str) {
+  for move in moves.chars {
+    tab.click(if move == 'd' { "Discard it" } else { "Section {move}" })
+  }
+}
+
+// The dice in a player's row, as in "5..4....".
+pub fn row(tab: BrowserTab, player: Str) -> Text {
+  List
+    .filled_by(8, i => {
+      pips = tab.count(css(".{player} .slot:nth-child({i + 2}) .placed circle"))
+      if pips == 0 { "." } else { "{pips}" }
+    })
+    .join("")
+}

@@ -1,0 +1,45 @@
+// The game that's on the screen.
+import router
+import ./deal { GameNumber }
+import ./game { Game }
+import ./ramp { Move }
+import ./rival { Rival }
+
+pub var number = linked_number() else random_number()
+pub var current = dealt(@number, linked_rival() else :bernoulli)
+
+pub live race = @current.race()
+
+// The roll that you have to play now, if there is one.
+pub live your_roll = if @current.yours.is_full() { none } else { @current.roll() }
+
+fn linked_number() -> GameNumber? { GameNumber.of(try (try router.query("game")).to_int()) }
+
+fn linked_rival() -> Rival? { Rival.from_name(try router.query("rival")) }
+
+fn random_number() -> GameNumber { 1 + Random.below(deal.last_game_number) }
+
+fn dealt(game_number: GameNumber, opponent: Rival) -> Game {
+  Game(deal.course(game_number), deal.rolls(game_number), opponent)
+}
+
+pub fn play(move: Move) {
+  if @your_roll is none { return }
+  _ = @current.play(move)
+}
+
+// If you fill your ramp first, your spare discards take the rolls that the rival still needs.
+task let_rival_finish {
+  run while @current.yours.is_full() and @race is none
+
+  loop {
+    await sleep(1s)
+    _ = @current.play(:discard)
+  }
+}
+
+pub fn start_new(opponent: Rival) {
+  @number = random_number()
+  @current = dealt(@number, opponent)
+  router.replace("/")
+}

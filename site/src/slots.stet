@@ -1,0 +1,81 @@
+// The rows above the picture: each section's mark, your numbers and the rival's.
+import ./die { Die }
+import ./physics { Surface }
+import ./ramp { Section, section_count }
+import ./session
+import ./words
+
+pub view Slots() {
+  <div class="sections signs">
+    <span></span>
+    for section, surface in session.current.course key section {
+      <Sign section={section} surface={surface}/>
+    }
+  </div>
+  <div class="sections you" role="group" aria-label="Your ramp">
+    <span class="owner">"You"</span>
+    for section in 0..section_count { <YourSlot section={section}/> }
+  </div>
+  <div class="sections rival" role="group" aria-label="{session.current.rival.title}'s ramp">
+    <span class="owner">{session.current.rival.title}</span>
+    for section in 0..section_count { <RivalSlot section={section}/> }
+  </div>
+}
+
+view Sign(section: Section, surface: Surface) {
+  <div
+    class="sign"
+    id="sign-{section}"
+    class.rough={surface is :rough}
+    class.slow={surface is :slow(_)}
+  >
+    match surface {
+      :smooth => <b>"{section + 1}"</b>
+      :rough => {
+        <small class="roomy">"halves energy"</small>
+        <b><span class="roomy">"{section + 1} · "</span>"Rough"</b>
+      }
+      :slow(zone) => {
+        <small>
+          "≤{zone.limit}"<span class="roomy">" m/s:"</span>
+          " −{words.bonus(zone.bonus_ms)}"
+        </small>
+        <b><span class="roomy">"{section + 1} · "</span>"Slow"</b>
+      }
+    }
+  </div>
+}
+
+view YourSlot(section: Section) {
+  live placed = session.current.yours.sections[section]
+
+  <button
+    class="plain slot"
+    aria-label={
+      if @placed is some(drop) {
+        "Section {section + 1} drops {drop} m"
+      } else {
+        "Section {section + 1}"
+      }
+    }
+    aria-describedby="sign-{section}"
+    disabled={@placed is not none}
+    on.click={session.play(:place(section))}
+  >
+    if @placed is some(drop) {
+      <span class="placed"><Die face={drop}/></span>
+    } else if session.your_roll is some(roll) {
+      <span class="offered"><Die face={roll}/></span>
+    }
+  </button>
+}
+
+view RivalSlot(section: Section) {
+  <div class="slot">
+    if session.current.rivals.sections[section] is some(drop) {
+      <span class="placed"><Die face={drop}/></span>
+    } else {
+      <span class="sr-only">"empty"</span>
+    }
+  </div>
+}

@@ -1,0 +1,60 @@
+// The panel beside the board while the ramps are being built.
+import ./die { Die }
+import ./ramp { Ramp, max_discards }
+import ./session
+import ./words
+
+pub view TurnPanel() {
+  game = session.current
+  roll = game.roll() else return
+
+  <div class="hand">
+    <div class="roll" key={"{session.number} {game.turns.size}"}><Die face={roll}/></div>
+    <div role="status">
+      <h2>"Roll {game.turns.size + 1} is a {roll}"</h2>
+      <p class="muted">
+        if session.your_roll is none {
+          "Your ramp is full, so a spare discard takes it."
+        } else {
+          "Pick an empty section to drop {roll} m."
+        }
+      </p>
+    </div>
+    <DiscardButton/>
+  </div>
+  <div class="discards">
+    <div class="you"><Discards owner="Your" built={game.yours}/></div>
+    <div class="rival"><Discards owner="{game.rival.title}'s" built={game.rivals}/></div>
+  </div>
+  <p class="news" role="status">
+    if game.turns.last() is some(turn) {
+      {words.rivals_move(game.rival, turn)}
+    } else {
+      "{game.rival.title} gets the same rolls as you. Fill all eight sections, and the balls race. "
+      "A steep drop early gives speed that lasts."
+    }
+  </p>
+}
+
+view DiscardButton() {
+  left = session.current.yours.discards_left()
+
+  // The second half of a double click would throw away a roll that you haven't seen.
+  <button
+    disabled={left == 0 or session.your_roll is none}
+    on.click={if event.click_count < 2 { session.play(:discard) }}
+  >
+    if left == 0 { "No discards left" } else { "Discard it" }
+  </button>
+}
+
+view Discards(owner: Str, built: Ramp) {
+  <span>"{owner} discards"</span>
+  for i in 0..max_discards {
+    if built.discards.get(i) is some(face) {
+      <Die face={face}/>
+    } else {
+      <i role="img" aria-label="unused"></i>
+    }
+  }
+}
