@@ -9,6 +9,9 @@
   --card: #171a36;
   --popover: #171a36;
   --border: #30355f;
+  --secondary: #2c3160;
+  --muted: #232750;
+  --accent: #2c3160;
   --muted-foreground: #a6acd1;
 
   /* colors.stet has the same ones, for the canvases. */

@@ -1,5 +1,6 @@
 import ./session
 import ./slots { Slots }
+import ./stage { Stage }
 import ./turn_panel { TurnPanel }
 import ./words
 
@@ -10,7 +11,7 @@ view Page() {
       <h1>"Roll a Faster Ramp"</h1>
       <button on.click={session.start_new(session.current.rival)}>"New game"</button>
     </header>
-    <section class="board" aria-label="The ramps"><Slots/></section>
+    <section class="board" aria-label="The ramps"><Slots/><Stage/></section>
     <aside class="panel">
       if session.race is some(race) {
         <h2>{words.verdict(session.current.rival, race)}</h2>

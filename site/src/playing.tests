@@ -1,5 +1,8 @@
 // Helpers for the page's tests.
-import test_tabs { BrowserTab, css, open_tab }
+import test_tabs { BrowserTab, TestColor, css, open_tab }
+
+pub const amber = TestColor { r: 255, g: 184, b: 77, a: 255 }
+pub const blue = TestColor { r: 92, g: 211, b: 255, a: 255 }
 
 // Game 3 rolls 5, 4, 2, 4, 3, 3, 2, 5, 6 and 2. Sections 4 and 6 are rough, and sections 2 and 5
 // pay 0.2 s each, with limits of 10 and 13 m/s.

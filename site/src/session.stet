@@ -2,16 +2,27 @@
 import router
 import ./deal { GameNumber }
 import ./game { Game }
-import ./ramp { Move }
+import ./ramp { Move, Section }
 import ./rival { Rival }
 
 pub var number = linked_number() else random_number()
 pub var current = dealt(@number, linked_rival() else :bernoulli)
+var pointed_section: Section? = none
 
 pub live race = @current.race()
 
 // The roll that you have to play now, if there is one.
 pub live your_roll = if @current.yours.is_full() { none } else { @current.roll() }
+
+// The empty section that has the pointer or the focus.
+pub live aim: Section? = if @pointed_section is some(section)
+    and @current.yours.allows(:place(section)) {
+  section
+} else {
+  none
+}
+
+pub fn point_at(section: Section?) { @pointed_section = section }
 
 fn linked_number() -> GameNumber? { GameNumber.of(try (try router.query("game")).to_int()) }
 
@@ -25,7 +36,7 @@ fn dealt(game_number: GameNumber, opponent: Rival) -> Game {
 
 pub fn play(move: Move) {
   if @your_roll is none { return }
-  _ = @current.play(move)
+  if @current.play(move) { @pointed_section = none }
 }
 
 // If you fill your ramp first, your spare discards take the rolls that the rival still needs.

@@ -61,6 +61,10 @@ view YourSlot(section: Section) {
     aria-describedby="sign-{section}"
     disabled={@placed is not none}
     on.click={session.play(:place(section))}
+    on.pointerenter={session.point_at(section)}
+    on.pointerleave={session.point_at(none)}
+    on.focus={session.point_at(section)}
+    on.blur={session.point_at(none)}
   >
     if @placed is some(drop) {
       <span class="placed"><Die face={drop}/></span>

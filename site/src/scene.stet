@@ -1,0 +1,71 @@
+// What the picture shows at one moment, and where that falls on the canvas.
+import ./columns
+import ./painter { Point }
+import ./physics { Course }
+import ./ramp { Face, Ramp, Section }
+
+// An empty section is drawn as if it had this drop.
+pub const assumed_drop: Face = 3
+
+// A `previewed` section shows the roll that you're about to put there.
+pub type SlopeKind = empty | previewed | placed
+pub data Slope { drop: F64, kind: SlopeKind }
+pub data Track { slopes: List<Slope> }
+
+pub fn Track.new(built: Ramp) -> Track {
+  Track {
+    slopes: built.sections.map(drop => Slope {
+      drop: F64(drop else assumed_drop),
+      kind: if drop is none { :empty } else { :placed },
+    }),
+  }
+}
+
+pub fn Track.preview(edit self, section: Section, roll: Face) {
+  @slopes[section] = Slope { drop: F64(roll), kind: :previewed }
+}
+
+// How far the track has dropped, in meters, this many sections from the start.
+pub fn Track.depth_at(self, along: F64) -> F64 {
+  var depth = 0.0
+  for i, slope in @slopes { depth += slope.drop * (along - F64(i)).clamp(0.0, 1.0) }
+  depth
+}
+
+pub fn Track.depth(self) -> F64 { @slopes.sum(slope => slope.drop) }
+
+// Pulls each slope back toward its earlier self, so that a track bends instead of jumping.
+fn Track.trail(edit self, earlier: Track, lag: F64) {
+  for i, before in earlier.slopes {
+    gap = before.drop - @slopes[i].drop
+    if gap.abs() > 0.01 { @slopes[i].drop += gap * lag }
+  }
+}
+
+pub data Scene { course: Course, yours: Track, rivals: Track }
+
+pub fn Scene.trail(edit self, earlier: Scene, elapsed_ms: F64) {
+  lag = (-elapsed_ms / 70.0).exp()
+  @yours.trail(earlier.yours, lag)
+  @rivals.trail(earlier.rivals, lag)
+}
+
+pub data Camera { width: F64, top: F64, pixels_per_meter: F64 }
+
+// Heights are scaled so that the deeper track fits.
+pub fn Scene.camera(self, width: F64, height: F64) -> Camera {
+  (headroom, footroom, least_depth) = (48.0, 24.0, 28.0)
+  depth = max(least_depth, max(@yours.depth(), @rivals.depth()))
+  Camera { width, top: headroom, pixels_per_meter: (height - headroom - footroom) / depth }
+}
+
+// The rival's lane is behind yours and looks a little higher, so neither hides the other.
+pub fn Camera.far_lane(self) -> Camera { Camera { ..self, top: @top - 18.0 } }
+
+pub fn Camera.point(self, along: F64, depth: F64) -> Point {
+  Point(columns.x_at(@width, along), @top + depth * @pixels_per_meter)
+}
+
+pub fn Camera.on_track(self, track: Track, along: F64) -> Point {
+  @point(along, track.depth_at(along))
+}

@@ -1,0 +1,49 @@
+import test_tabs { BrowserTab, TestColor, css, wait }
+import ./playing { amber, blue, open_game, play, row }
+
+with test_tabs
+
+const white = TestColor { r: 255, g: 255, b: 255, a: 255 }
+
+// The color `along` sections from the start and `depth` meters down, in a picture that's scaled for
+// a track of `deepest` meters. `lift` looks that many pixels higher.
+fn color_at(
+  tab: BrowserTab,
+  along: F64,
+  depth: F64,
+  deepest: F64 = 28.0,
+  lift: F64 = 0.0,
+) -> TestColor {
+  box = tab.bounding_box(css("#stage"))
+  y = 48.0 + depth / deepest * (box.height - 72.0) - lift
+  tab.color_at(css("#stage"), (0.7 + along) / 9.2 * box.width, y)
+}
+
+test "each ramp is drawn with its own drops" {
+  tab = open_game()
+  play(tab, "3")
+  wait(1s)
+
+  // Your 5 follows two empty sections, and the rival's follows one.
+  expect color_at(tab, 2.5, 3.0 + 3.0 + 2.5) == amber
+  expect color_at(tab, 1.2, 3.0 + 1.0, lift: 18.0) == blue
+}
+
+test "pointing at a section previews the roll there, until the pointer leaves" {
+  tab = open_game()
+  tab.hover("Section 1")
+  wait(1s)
+  expect color_at(tab, 0.8, 4.0) == white
+  tab.hover(css("h1"))
+  wait(1s)
+  expect color_at(tab, 0.8, 4.0) != white and row(tab, "you") == "........"
+}
+
+test "a click on the picture fills the section under that button, just once" {
+  tab = open_game()
+  button = tab.bounding_box("Section 7")
+  x = button.x + each(1.0, button.width - 1.0) - tab.bounding_box(css("#stage")).x
+  tab.point_at(css("#stage"), x, 100.0)
+  tab.double_click(css("#stage"))
+  expect row(tab, "you") == "......5." and tab.is_visible("Roll 2 is a 4")
+}
