@@ -7,14 +7,16 @@ test "a roll goes into your section, and the rival places the same number" {
   tab = open_game()
   expect tab.is_visible("Roll 1 is a 5") and row(tab, "rival") == "........"
   play(tab, "3")
-  expect row(tab, "you") == "..5....." and row(tab, "rival") == ".5......"
-  expect tab.is_visible("Bernoulli tried 9 moves against 6 futures, and put the 5 in section 2.")
-  expect tab.is_visible("Roll 2 is a 4") and tab.is_disabled("Section 3 drops 5 m")
+  expect tab.is_visible("Bernoulli tried 9 moves against 6 futures, and discarded the 5.")
+  play(tab, "8")
+  expect row(tab, "you") == "..5....4" and row(tab, "rival") == "..4....."
+  expect tab.is_visible("Bernoulli tried 9 moves against 6 futures, and put the 4 in section 3.")
+  expect tab.is_visible("Roll 3 is a 2") and tab.is_disabled("Section 3 drops 5 m")
 }
 
 test "the signs give the course" {
   expect open_game().texts(css(".sign")) == [
-    "1", "≤10 m/s: −0.20s 2 · Slow", "3", "halves energy 4 · Rough",
+    "1", "≤12 m/s: −0.20s 2 · Slow", "3", "halves energy 4 · Rough",
     "≤13 m/s: −0.20s 5 · Slow", "halves energy 6 · Rough", "7", "8",
   ]
 }

@@ -33,8 +33,9 @@ pub fn course(number: GameNumber) -> Course {
   surfaces
 }
 
-// A ramp of middling drops just breaks this limit, so meeting it takes luck or a sacrifice.
+// The limit is about what a ramp reaches if it starts steeply and then holds back. A lower one
+// would rule out a steep start, and no bonus is worth that.
 fn tempting_limit(surfaces: Course, section: Section) -> u8 {
-  middling = physics.run(surfaces, List.filled(section_count, 3))
-  u8(physics.speed_mm_per_s(middling.crossings[section].exit) / 1000)
+  restrained = physics.run(surfaces, [6, 2, 2, 3, 3, 3, 3, 3])
+  u8(physics.speed_mm_per_s(restrained.crossings[section].exit) / 1000)
 }

@@ -5,7 +5,7 @@ pub const amber = TestColor { r: 255, g: 184, b: 77, a: 255 }
 pub const blue = TestColor { r: 92, g: 211, b: 255, a: 255 }
 
 // Game 3 rolls 5, 4, 2, 4, 3, 3, 2, 5, 6 and 2. Sections 4 and 6 are rough, and sections 2 and 5
-// pay 0.2 s each, with limits of 10 and 13 m/s.
+// pay 0.2 s each, with limits of 12 and 13 m/s.
 pub fn open_game() -> BrowserTab { open_tab("/?game=3&rival=bernoulli") }
 
 // Each digit places a roll in that section, and each "d" discards one.

@@ -21,12 +21,12 @@ fn color_at(
 
 test "each ramp is drawn with its own drops" {
   tab = open_game()
-  play(tab, "3")
+  play(tab, "38")
   wait(1s)
 
-  // Your 5 follows two empty sections, and the rival's follows one.
+  // Your 5 and the rival's 4 each follow two empty sections.
   expect color_at(tab, 2.5, 3.0 + 3.0 + 2.5) == amber
-  expect color_at(tab, 1.2, 3.0 + 1.0, lift: 18.0) == blue
+  expect color_at(tab, 2.75, 3.0 + 3.0 + 3.0, lift: 18.0) == blue
 }
 
 test "pointing at a section previews the roll there, until the pointer leaves" {
