@@ -5,14 +5,16 @@
 :root {
   color-scheme: dark;
   --radius: 10px;
-  --background: #0d0f22;
-  --card: #171a36;
-  --popover: #171a36;
-  --border: #30355f;
-  --secondary: #2c3160;
-  --muted: #232750;
-  --accent: #2c3160;
-  --muted-foreground: #a6acd1;
+
+  /* The page is always dark, so only the second color of each pair shows. */
+  --background: light-dark(#fff, #0d0f22);
+  --card: light-dark(#fff, #171a36);
+  --popover: light-dark(#fff, #171a36);
+  --border: light-dark(#ddd, #30355f);
+  --secondary: light-dark(#fff, #2c3160);
+  --accent: light-dark(#fff, #2c3160);
+  --muted: light-dark(#fff, #1d2144);
+  --muted-foreground: light-dark(#555, #a6acd1);
 
   /* colors.stet has the same ones, for the canvases. */
   --you: #ffb84d;

@@ -1,8 +1,8 @@
+import ./race_panel { RacePanel }
 import ./session
 import ./slots { Slots }
 import ./stage { Stage }
 import ./turn_panel { TurnPanel }
-import ./words
 
 view Page() {
   <main class="game dark">
@@ -14,7 +14,7 @@ view Page() {
     <section class="board" aria-label="The ramps"><Slots/><Stage/></section>
     <aside class="panel">
       if session.race is some(race) {
-        <h2>{words.verdict(session.current.rival, race)}</h2>
+        <RacePanel shown={race}/>
       } else {
         <TurnPanel/>
       }

@@ -1,12 +1,22 @@
 // Helpers for the page's tests.
-import test_tabs { BrowserTab, TestColor, css, open_tab }
+import test_tabs { BrowserTab, TestColor, css, open_tab, wait }
 
 pub const amber = TestColor { r: 255, g: 184, b: 77, a: 255 }
 pub const blue = TestColor { r: 92, g: 211, b: 255, a: 255 }
 
 // Game 3 rolls 5, 4, 2, 4, 3, 3, 2, 5, 6 and 2. Sections 4 and 6 are rough, and sections 2 and 5
 // pay 0.2 s each, with limits of 12 and 13 m/s.
-pub fn open_game() -> BrowserTab { open_tab("/?game=3&rival=bernoulli") }
+pub fn open_game() -> BrowserTab {
+  tab = open_tab("/?game=3&rival=bernoulli")
+  tab.set_frame_rate(5)
+  tab
+}
+
+// The times are from a separate calculation in floating point. Bernoulli builds 62422435, which
+// takes 4.643 s and earns no bonus.
+pub const winning_moves = "1326784dd5"  // 52422433 takes 4.284 s, with both bonuses.
+pub const losing_moves = "32145678"     // 24543325 takes 5.110 s, with the first bonus.
+pub const copied_moves = "d3567d4812"
 
 // Each digit places a roll in that section, and each "d" discards one.
 pub fn play(tab: BrowserTab, moves: Str) {
@@ -23,4 +33,12 @@ pub fn row(tab: BrowserTab, player: Str) -> Text {
       if pips == 0 { "." } else { "{pips}" }
     })
     .join("")
+}
+
+// Plays these moves, which fill your ramp, and skips the race.
+pub fn finish_game(tab: BrowserTab, moves: Str) {
+  play(tab, moves)
+  wait(2s)
+  tab.click("Skip to the finish")
+  wait(1s)
 }

@@ -2,6 +2,7 @@
 import ./columns
 import ./painter { Point }
 import ./physics { Course }
+import ./race { Race }
 import ./ramp { Face, Ramp, Section }
 
 // An empty section is drawn as if it had this drop.
@@ -42,7 +43,7 @@ fn Track.trail(edit self, earlier: Track, lag: F64) {
   }
 }
 
-pub data Scene { course: Course, yours: Track, rivals: Track }
+pub data Scene { course: Course, yours: Track, rivals: Track, race: Race?, clock_ms: F64 }
 
 pub fn Scene.trail(edit self, earlier: Scene, elapsed_ms: F64) {
   lag = (-elapsed_ms / 70.0).exp()

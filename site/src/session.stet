@@ -2,6 +2,7 @@
 import router
 import ./deal { GameNumber }
 import ./game { Game }
+import ./playback
 import ./ramp { Move, Section }
 import ./rival { Rival }
 
@@ -52,5 +53,6 @@ task let_rival_finish {
 pub fn start_new(opponent: Rival) {
   @number = random_number()
   @current = dealt(@number, opponent)
+  playback.reset()
   router.replace("/")
 }

@@ -1,19 +1,21 @@
 // The canvas that shows the two ramps.
 import browser
+import ./balls { Lane }
 import ./colors
 import ./columns
 import ./painter { Extent, Painter }
+import ./playback
 import ./rails
 import ./scene { Scene, Track }
 import ./scenery
 import ./session
 
+// The rows of dice above it give the keyboard and screen readers all that it shows and does.
 pub view Stage() {
   <canvas
     id="stage"
     class.aiming={session.aim is not none}
-    role="img"
-    aria-label="The two ramps, seen from the side"
+    role="presentation"
     on.mount={await keep_painted(element)}
     on.pointermove={session.point_at(columns.section_at(event.width, event.x))}
     on.pointerleave={session.point_at(none)}
@@ -52,7 +54,13 @@ fn current_scene() -> Scene {
     yours.preview(section, roll)
   }
 
-  Scene { course: game.course, yours, rivals: Track(game.rivals) }
+  Scene {
+    course: game.course,
+    yours,
+    rivals: Track(game.rivals),
+    race: session.race,
+    clock_ms: playback.clock_ms,
+  }
 }
 
 fn paint(canvas: Painter, shown: Scene) {
@@ -60,4 +68,15 @@ fn paint(canvas: Painter, shown: Scene) {
   scenery.paint(canvas, camera, shown.course)
   rails.paint(canvas, camera.far_lane(), shown.course, shown.rivals, colors.rival)
   rails.paint(canvas, camera, shown.course, shown.yours, colors.you)
+
+  far = Lane {
+    camera: camera.far_lane(),
+    track: shown.rivals,
+    color: colors.rival,
+    label_offset: -30.0,
+  }
+
+  near = Lane { camera, track: shown.yours, color: colors.you, label_offset: 40.0 }
+  far.paint_ball(canvas, shown.race?.rivals, shown.clock_ms)
+  near.paint_ball(canvas, shown.race?.yours, shown.clock_ms)
 }

@@ -1,5 +1,5 @@
 import test_tabs { BrowserTab, TestColor, css, wait }
-import ./playing { amber, blue, open_game, play, row }
+import ./playing { amber, blue, finish_game, open_game, play, row, winning_moves }
 
 with test_tabs
 
@@ -46,4 +46,17 @@ test "a click on the picture fills the section under that button, just once" {
   tab.point_at(css("#stage"), x, 100.0)
   tab.double_click(css("#stage"))
   expect row(tab, "you") == "......5." and tab.is_visible("Roll 2 is a 4")
+}
+
+test "your winning ball is on the line while the rival's is still in the last section" {
+  tab = open_game()
+  finish_game(tab, winning_moves)
+  expect color_at(tab, 8.0, 28.0, lift: 30.0) == blue
+  tab.type("Race time in milliseconds", "4284")
+  wait(1s)
+  expect color_at(tab, 8.0, 25.0, lift: 12.0) == amber
+  expect color_at(tab, 8.0, 28.0, lift: 30.0) != blue
+
+  // The rival's ball is 105 ms into a section that takes 464 ms.
+  expect color_at(tab, 7.208, 23.0 + 0.208 * 5.0, lift: 32.0) == blue
 }

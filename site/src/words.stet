@@ -7,6 +7,8 @@ pub fn seconds(ms: Int) -> Text { "{(F64(ms) / 1000.0).to_fixed(3)} s" }
 
 pub fn bonus(ms: Int) -> Text { "{(F64(ms) / 1000.0).to_fixed(2)}s" }
 
+pub fn meters(mm: Int) -> Text { "{(F64(mm) / 1000.0).to_fixed(1)} m" }
+
 pub fn rivals_move(opponent: Rival, turn: Turn) -> Text {
   deed = match turn.rivals_move {
     :place(section) => "put the {turn.roll} in section {section + 1}"

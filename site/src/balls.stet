@@ -1,0 +1,72 @@
+// Paints a ball, and the traces that it leaves on its way down.
+import math { tau }
+import ./colors { Color }
+import ./motion { Leap }
+import ./painter { Painter, Point }
+import ./physics { Run }
+import ./scene { Camera, Track }
+import ./words
+
+const radius = 9.0
+const flash_every_ms = 250
+
+// A ball's labels go this far below it, or above it if that's negative.
+pub data Lane { camera: Camera, track: Track, color: Color, label_offset: F64 }
+
+// Until there's a run, the ball waits at the top.
+pub fn Lane.paint_ball(self, canvas: Painter, run: read Run?, clock_ms: F64) {
+  started = run else return @paint_marble(canvas, 0.0)
+  @paint_flashes(canvas, started, clock_ms)
+  for leap in motion.leaps(started) {
+    if leap.clock_ms <= clock_ms { @paint_leap(canvas, leap) }
+  }
+
+  @paint_tail(canvas, started, clock_ms)
+  @paint_marble(canvas, motion.along_at(started, clock_ms))
+}
+
+// The ball rests on top of the rail. Measuring the slope across a short span rounds the corners.
+fn Lane.center(self, along: F64) -> Point {
+  (behind, ahead) = (@camera.on_track(@track, along - 0.1), @camera.on_track(@track, along + 0.1))
+  angle = (ahead.y - behind.y).atan2(ahead.x - behind.x)
+  @camera.on_track(@track, along).moved(0.0, -(radius + 2.0) / angle.cos())
+}
+
+fn Lane.paint_marble(self, canvas: Painter, along: F64) {
+  center = @center(along)
+  canvas.glow(center, 3.5 * radius, @color.faded(0.45))
+  canvas.disc(center, radius + 1.5, colors.card)
+  canvas.disc(center, radius, @color)
+
+  spin = along * 1.5 * tau - 2.2
+  canvas.disc(center.moved(5.0 * spin.cos(), 5.0 * spin.sin()), 2.2, colors.white)
+}
+
+// As in a strobe photograph, the marks are further apart where the ball went faster.
+fn Lane.paint_flashes(self, canvas: Painter, run: Run, clock_ms: F64) {
+  for ms in 0..run.total_ms() by flash_every_ms {
+    if F64(ms) >= clock_ms { return }
+    canvas.disc(@center(motion.along_at(run, F64(ms))), 0.55 * radius, @color.faded(0.35))
+  }
+}
+
+fn Lane.paint_tail(self, canvas: Painter, run: Run, clock_ms: F64) {
+  for step in 1..16 {
+    strength = 1.0 - F64(step) / 16.0
+    center = @center(motion.along_at(run, clock_ms - F64(step) * 10.0))
+    canvas.disc(center, radius * strength, @color.faded(0.3 * strength))
+  }
+}
+
+fn Lane.paint_leap(self, canvas: Painter, leap: Leap) {
+  (from, to) = (@center(leap.from), @center(leap.to))
+  arc = List.filled_by(13, i => {
+    share = F64(i) / 12.0
+    from.toward(to, share).moved(0.0, -56.0 * share * (1.0 - share))
+  })
+
+  canvas.line(arc, colors.slow, width: 2.5)
+  canvas.disc(to, 3.5, colors.slow)
+  label_at = from.toward(to, 0.5).moved(-0.4 * @label_offset, @label_offset)
+  canvas.label("−{words.bonus(leap.bonus_ms)}", label_at, @color, size: 12)
+}

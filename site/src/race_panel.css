@@ -1,0 +1,18 @@
+h2, p { margin: 0 }
+h2 { color: var(--player, inherit); font-size: 1.25rem }
+
+.clocks, .afterward { display: grid; gap: 0.5rem }
+.clock { display: grid; grid-template-columns: 1fr auto; align-items: baseline; padding: 0.5rem 0.75rem; border-radius: 0.6rem; background: color-mix(in srgb, var(--player) 10%, transparent) }
+.clock b { color: var(--player) }
+.clock strong { font-size: 1.4rem }
+.clock small { grid-column: span 2 }
+
+.afterward { margin-top: auto }
+.replay { display: flex; align-items: center; gap: 0.75rem }
+.replay input { flex: 1; min-width: 0 }
+
+@media (prefers-reduced-motion: no-preference) {
+  .verdict { animation: announce 0.4s cubic-bezier(0.2, 0.9, 0.3, 1.3) }
+}
+
+@keyframes announce { from { opacity: 0; scale: 0.7 } }

@@ -1,0 +1,66 @@
+// The panel beside the board once both ramps are full.
+import ./physics { Run }
+import ./playback
+import ./race { Race }
+import ./session
+import ./words
+
+pub view RacePanel(shown: Race) {
+  opponent = session.current.rival
+
+  <div role="status">
+    if playback.has_result {
+      <h2
+        class="verdict"
+        class.you={shown.outcome() == :won}
+        class.rival={shown.outcome() == :lost}
+      >
+        {words.verdict(opponent, shown)}
+      </h2>
+    } else {
+      <h2>
+        if playback.clock_ms < 0.0 { "Ready…" } else { "They're off!" }
+      </h2>
+    }
+  </div>
+  <div class="clocks">
+    <div class="clock you"><Stopwatch owner="You" run={shown.yours}/></div>
+    <div class="clock rival"><Stopwatch owner={opponent.title} run={shown.rivals}/></div>
+  </div>
+  if playback.has_result {
+    <Afterward/>
+  } else {
+    // This appears near the button that may have just been double-clicked.
+    <button on.click={if event.click_count < 2 { playback.finish() }}>
+      "Skip to the finish"
+    </button>
+  }
+}
+
+view Stopwatch(owner: Str, run: Run) {
+  <b>{owner}</b>
+  <strong>{words.seconds(playback.clock_ms.to_int_clamped(0, run.total_ms()))}</strong>
+  <small class="muted">
+    "{words.meters(run.length_mm())} of track"
+    if playback.has_result and run.bonus_ms() > 0 { ", {words.bonus(run.bonus_ms())} bonus" }
+  </small>
+}
+
+view Afterward() {
+  <div class="afterward">
+    <div class="replay">
+      <button class="small" on.click={playback.watch_again()}>"Watch again"</button>
+      <input
+        type="range"
+        aria-label="Race time in milliseconds"
+        min="0"
+        max={playback.end_ms}
+        value={playback.clock_ms.to_int_clamped(0)}
+        on.input={playback.pause_at(value)}
+      />
+    </div>
+    <button class="primary" on.click={session.start_new(session.current.rival)}>
+      "Play again"
+    </button>
+  </div>
+}
