@@ -1,3 +1,4 @@
+import ./graph { Graph }
 import ./race_panel { RacePanel }
 import ./session
 import ./slots { Slots }
@@ -11,7 +12,11 @@ view Page() {
       <h1>"Roll a Faster Ramp"</h1>
       <button on.click={session.start_new(session.current.rival)}>"New game"</button>
     </header>
-    <section class="board" aria-label="The ramps"><Slots/><Stage/></section>
+    <section class="board" aria-label="The ramps">
+      <Slots/>
+      <Stage/>
+      if session.race is some(race) { <Graph shown={race}/> }
+    </section>
     <aside class="panel">
       if session.race is some(race) {
         <RacePanel shown={race}/>

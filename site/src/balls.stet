@@ -15,14 +15,17 @@ pub data Lane { camera: Camera, track: Track, color: Color, label_offset: F64 }
 
 // Until there's a run, the ball waits at the top.
 pub fn Lane.paint_ball(self, canvas: Painter, run: read Run?, clock_ms: F64) {
-  started = run else return @paint_marble(canvas, 0.0)
-  @paint_flashes(canvas, started, clock_ms)
-  for leap in motion.leaps(started) {
+  @paint_marble(canvas, if run is some(started) { motion.along_at(started, clock_ms) } else { 0.0 })
+}
+
+pub fn Lane.paint_traces(self, canvas: Painter, run: Run, clock_ms: F64) {
+  @paint_flashes(canvas, run, clock_ms)
+  for leap in motion.leaps(run) {
     if leap.clock_ms <= clock_ms { @paint_leap(canvas, leap) }
   }
 
-  @paint_tail(canvas, started, clock_ms)
-  @paint_marble(canvas, motion.along_at(started, clock_ms))
+  @paint_tail(canvas, run, clock_ms)
+  canvas.glow(@center(motion.along_at(run, clock_ms)), 3.5 * radius, @color.faded(0.45))
 }
 
 // The ball rests on top of the rail. Measuring the slope across a short span rounds the corners.
@@ -34,7 +37,6 @@ fn Lane.center(self, along: F64) -> Point {
 
 fn Lane.paint_marble(self, canvas: Painter, along: F64) {
   center = @center(along)
-  canvas.glow(center, 3.5 * radius, @color.faded(0.45))
   canvas.disc(center, radius + 1.5, colors.card)
   canvas.disc(center, radius, @color)
 

@@ -17,6 +17,7 @@ pub view RacePanel(shown: Race) {
       >
         {words.verdict(opponent, shown)}
       </h2>
+      <p class="muted">{words.story(opponent, shown)}</p>
     } else {
       <h2>
         if playback.clock_ms < 0.0 { "Ready…" } else { "They're off!" }

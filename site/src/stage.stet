@@ -77,6 +77,11 @@ fn paint(canvas: Painter, shown: Scene) {
   }
 
   near = Lane { camera, track: shown.yours, color: colors.you, label_offset: 40.0 }
+  if shown.race is some(race) {
+    far.paint_traces(canvas, race.rivals, shown.clock_ms)
+    near.paint_traces(canvas, race.yours, shown.clock_ms)
+  }
+
   far.paint_ball(canvas, shown.race?.rivals, shown.clock_ms)
   near.paint_ball(canvas, shown.race?.yours, shown.clock_ms)
 }

@@ -1,9 +1,16 @@
 // How the page puts its numbers and events into words.
 import ./game { Turn }
+import ./lead
+import ./physics { Crossing }
 import ./race { Race }
 import ./rival { Rival }
 
 pub fn seconds(ms: Int) -> Text { "{(F64(ms) / 1000.0).to_fixed(3)} s" }
+
+pub fn signed(ms: Int) -> Text {
+  sign = if ms > 0 { "+" } else if ms < 0 { "−" } else { "" }
+  "{sign}{(F64(ms.abs()) / 1000.0).to_fixed(3)}"
+}
 
 pub fn bonus(ms: Int) -> Text { "{(F64(ms) / 1000.0).to_fixed(2)}s" }
 
@@ -26,4 +33,27 @@ pub fn verdict(opponent: Rival, finished: Race) -> Text {
     :lost => "{opponent.title} wins by {seconds(-finished.lead_ms())}"
     :tied => "A dead heat"
   }
+}
+
+// Says where the race was won, and how.
+pub fn story(opponent: Rival, finished: Race) -> Text {
+  if finished.yours == finished.rivals { return "Identical ramps always tie." }
+  section =
+    lead.deciding_section(finished) else return "The ramps differ, but not by a millisecond."
+  (name, winner, loser) = if finished.outcome() == :won {
+    ("You", finished.yours, finished.rivals)
+  } else {
+    (opponent.title, finished.rivals, finished.yours)
+  }
+
+  how = advantage(winner.crossings[section], loser.crossings[section])
+  is_longer = winner.length_mm() - loser.length_mm() >= 100
+  upset = if is_longer { " The longer track won." } else { "" }
+  "{name} gained the most in section {section + 1}, {how}.{upset}"
+}
+
+fn advantage(winner: Crossing, loser: Crossing) -> Text {
+  if winner.bonus_ms > loser.bonus_ms { return "by earning its bonus" }
+  if winner.entry > loser.entry { return "by arriving faster" }
+  "with a {winner.drop} against a {loser.drop}"
 }

@@ -1,0 +1,54 @@
+import test_tabs { BrowserTab, css, wait }
+import ./playing { copied_moves, finish_game, losing_moves, open_game, winning_moves }
+
+with test_tabs
+
+// Whose color the graph has at this lead, if its axis runs from `most` down to `least`.
+fn filled_for(tab: BrowserTab, along: F64, lead_ms: F64, most: F64, least: F64) -> Str {
+  box = tab.bounding_box(css("#graph"))
+  y = 8.0 + (most - lead_ms) / (most - least) * (box.height - 16.0)
+  color = tab.color_at(css("#graph"), (0.7 + along) / 9.2 * box.width, y)
+  if color.a == 0 { "nobody" } else if color.r > color.b { "you" } else { "rival" }
+}
+
+test "a win's graph rises where the bonuses were earned" {
+  tab = open_game()
+  finish_game(tab, winning_moves)
+  expect tab.texts(css(".gain")).join(" ")
+    == "+0.011 +0.163 −0.025 −0.017 +0.186 −0.013 −0.007 +0.061"
+  expect tab.is_visible("You gained the most in section 5, by earning its bonus.")
+
+  // The lead is about 140 ms in the middle of section 4, and 300 ms in the middle of section 7.
+  expect filled_for(tab, 3.5, 120.0, 400.0, -50.0) == "you"
+  expect filled_for(tab, 3.5, 160.0, 400.0, -50.0) == "nobody"
+  expect filled_for(tab, 6.5, 280.0, 400.0, -50.0) == "you"
+  expect filled_for(tab, 6.5, 320.0, 400.0, -50.0) == "nobody"
+}
+
+test "a loss's graph falls from the gentle start" {
+  tab = open_game()
+  finish_game(tab, losing_moves)
+  expect tab.is_visible(
+    "Bernoulli gained the most in section 1, with a 6 against a 2. The longer track won."
+  )
+
+  // You're about 500 ms behind in the middle of section 4.
+  expect filled_for(tab, 3.5, -470.0, 50.0, -600.0) == "rival"
+  expect filled_for(tab, 3.5, -530.0, 50.0, -600.0) == "nobody"
+}
+
+test "identical ramps gain nothing anywhere" {
+  tab = open_game()
+  finish_game(tab, copied_moves)
+  expect tab.texts(css(".gain")) == List.filled(8, "0.000")
+  expect tab.is_visible("Identical ramps always tie.")
+}
+
+test "the graph only goes as far as both balls have" {
+  tab = open_game()
+  finish_game(tab, winning_moves)
+  tab.type("Race time in milliseconds", "2300")
+  wait(1s)
+  expect tab.count(css(".gain")) == 2
+  expect filled_for(tab, 3.5, 100.0, 200.0, -50.0) == "nobody"
+}
