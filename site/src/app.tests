@@ -7,10 +7,10 @@ test "a roll goes into your section, and the rival places the same number" {
   tab = open_game()
   expect tab.is_visible("Roll 1 is a 5") and row(tab, "rival") == "........"
   play(tab, "3")
-  expect tab.is_visible("Bernoulli tried 9 moves against 6 futures, and discarded the 5.")
+  expect tab.is_visible("Bernoulli tried 9 moves against 6 futures, and put the 5 in section 1.")
   play(tab, "8")
-  expect row(tab, "you") == "..5....4" and row(tab, "rival") == "..4....."
-  expect tab.is_visible("Bernoulli tried 9 moves against 6 futures, and put the 4 in section 3.")
+  expect row(tab, "you") == "..5....4" and row(tab, "rival") == "5.4....."
+  expect tab.is_visible("Bernoulli tried 8 moves against 6 futures, and put the 4 in section 3.")
   expect tab.is_visible("Roll 3 is a 2") and tab.is_disabled("Section 3 drops 5 m")
 }
 
@@ -34,6 +34,7 @@ test "the rival gets the rolls that it still needs after your ramp is full" {
   tab = open_game()
   play(tab, "12345678")
   expect tab.is_visible("Roll 9 is a 6") and tab.is_disabled("Discard it")
+  expect tab.is_visible("Bernoulli tried 2 moves against 6 futures, and discarded the 5.")
   wait(2s)
   expect row(tab, "you") == "54243325"
   expect not row(tab, "rival").has('.')
@@ -42,4 +43,16 @@ test "the rival gets the rolls that it still needs after your ramp is full" {
 test "a link that makes no sense gives a new game" {
   tab = open_tab(each("/?game=0", "/?game=x&rival=y", "/?game=99999999999999999999"))
   expect tab.is_enabled("Section 1")
+}
+
+test "the outlook follows the section that you point at, and then your moves" {
+  tab = open_game()
+  expect tab.texts(css(".outlook b")) == ["4.774 s", "on course", "needs low rolls"]
+  expect tab.texts(css(".speed")) == ["≈10.9 m/s", "≈13.3 m/s"]
+  tab.hover("Section 1")
+  expect tab.texts(css(".outlook b")) == ["4.601 s", "needs low rolls", "needs low rolls"]
+  play(tab, "1526")
+  expect tab.texts(css(".outlook b"))[1..] == ["yours", "needs low rolls"]
+  play(tab, "3")
+  expect tab.texts(css(".speed")) == ["✓11.8 m/s", "✗14.4 m/s"]
 }

@@ -15,26 +15,26 @@ test "a win's graph rises where the bonuses were earned" {
   tab = open_game()
   finish_game(tab, winning_moves)
   expect tab.texts(css(".gain")).join(" ")
-    == "+0.011 +0.163 −0.025 −0.017 +0.186 −0.013 −0.007 +0.061"
-  expect tab.is_visible("You gained the most in section 5, by earning its bonus.")
+    == "0.000 +0.337 −0.083 −0.032 +0.140 −0.056 −0.034 −0.044"
+  expect tab.is_visible("You gained the most in section 2, by earning its bonus.")
 
-  // The lead is about 140 ms in the middle of section 4, and 300 ms in the middle of section 7.
-  expect filled_for(tab, 3.5, 120.0, 400.0, -50.0) == "you"
-  expect filled_for(tab, 3.5, 160.0, 400.0, -50.0) == "nobody"
-  expect filled_for(tab, 6.5, 280.0, 400.0, -50.0) == "you"
-  expect filled_for(tab, 6.5, 320.0, 400.0, -50.0) == "nobody"
+  // The lead is about 240 ms in the middle of section 4, and 290 ms in the middle of section 7.
+  expect filled_for(tab, 3.5, 220.0, 400.0, -50.0) == "you"
+  expect filled_for(tab, 3.5, 260.0, 400.0, -50.0) == "nobody"
+  expect filled_for(tab, 6.5, 270.0, 400.0, -50.0) == "you"
+  expect filled_for(tab, 6.5, 310.0, 400.0, -50.0) == "nobody"
 }
 
 test "a loss's graph falls from the gentle start" {
   tab = open_game()
   finish_game(tab, losing_moves)
   expect tab.is_visible(
-    "Bernoulli gained the most in section 1, with a 6 against a 2. The longer track won."
+    "Bernoulli gained the most in section 1, with a 5 against a 2. The longer track won."
   )
 
-  // You're about 500 ms behind in the middle of section 4.
-  expect filled_for(tab, 3.5, -470.0, 50.0, -600.0) == "rival"
-  expect filled_for(tab, 3.5, -530.0, 50.0, -600.0) == "nobody"
+  // You're about 400 ms behind in the middle of section 4.
+  expect filled_for(tab, 3.5, -370.0, 50.0, -600.0) == "rival"
+  expect filled_for(tab, 3.5, -430.0, 50.0, -600.0) == "nobody"
 }
 
 test "identical ramps gain nothing anywhere" {
@@ -50,5 +50,5 @@ test "the graph only goes as far as both balls have" {
   tab.type("Race time in milliseconds", "2300")
   wait(1s)
   expect tab.count(css(".gain")) == 2
-  expect filled_for(tab, 3.5, 100.0, 200.0, -50.0) == "nobody"
+  expect filled_for(tab, 3.5, 100.0, 350.0, -50.0) == "nobody"
 }

@@ -22,8 +22,10 @@ pub fn Crossing.net_ms(self) -> Int { @rolling_ms - @bonus_ms }
 
 pub fn speed_mm_per_s(energy: Energy) -> Int { (2 * gravity_mm_per_s2 * energy).isqrt() }
 
+// This is rounded to the nearest millimeter.
 pub fn slope_length_mm(drop: Face) -> Int {
-  ((section_width_m * section_width_m + drop * drop) * 1_000_000).isqrt()
+  half_millimeters = ((section_width_m * section_width_m + drop * drop) * 4_000_000).isqrt()
+  (half_millimeters + 1) / 2
 }
 
 pub fn SlowZone.rewards(self, energy: Energy) -> Bool {

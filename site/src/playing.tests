@@ -12,11 +12,11 @@ pub fn open_game() -> BrowserTab {
   tab
 }
 
-// The times are from a separate calculation in floating point. Bernoulli builds 62422435, which
-// takes 4.643 s and earns no bonus.
+// The times are from a separate calculation in floating point. Bernoulli builds 56432432, which
+// takes 4.512 s and earns no bonus.
 pub const winning_moves = "1326784dd5"  // 52422433 takes 4.284 s, with both bonuses.
 pub const losing_moves = "32145678"     // 24543325 takes 5.110 s, with the first bonus.
-pub const copied_moves = "d3567d4812"
+pub const copied_moves = "1356478d2"
 
 // Each digit places a roll in that section, and each "d" discards one.
 pub fn play(tab: BrowserTab, moves: Str) {

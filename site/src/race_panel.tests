@@ -10,21 +10,21 @@ test "the race runs by itself, and keeps its result back until the end" {
   wait(3s)
   expect tab.texts(css("h2")) == ["They're off!"]
   wait(5s)
-  expect tab.texts(css("h2")) == ["You win by 0.359 s"]
-  expect tab.texts(css(".clock strong")) == ["4.284 s", "4.643 s"]
-  expect tab.texts(css(".clock small")) == ["47.7 m of track, 0.40s bonus", "49.7 m of track"]
+  expect tab.texts(css("h2")) == ["You win by 0.228 s"]
+  expect tab.texts(css(".clock strong")) == ["4.284 s", "4.512 s"]
+  expect tab.texts(css(".clock small")) == ["47.7 m of track, 0.40s bonus", "50.1 m of track"]
 }
 
 test "a slower ramp loses" {
   tab = open_game()
   finish_game(tab, losing_moves)
-  expect tab.is_visible("Bernoulli wins by 0.467 s")
+  expect tab.is_visible("Bernoulli wins by 0.598 s")
 }
 
 test "identical ramps tie" {
   tab = open_game()
   finish_game(tab, copied_moves)
-  expect row(tab, "you") == "62422435" and row(tab, "rival") == "62422435"
+  expect row(tab, "you") == "56432432" and row(tab, "rival") == "56432432"
   expect tab.is_visible("A dead heat")
 }
 

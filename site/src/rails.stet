@@ -9,12 +9,11 @@ pub fn paint(canvas: Painter, camera: Camera, course: Course, track: Track, colo
   canvas.line([start.moved(-18.0, 0.0), start], color, width: 4.0)
 
   for section, slope in track.slopes {
-    (from, to) = (camera.on_track(track, F64(section)), camera.on_track(track, F64(section + 1)))
+    (from, to) = ends(camera, track, section)
     match slope.kind {
       :empty => canvas.line([from, to], color.faded(0.65), width: 2.0, is_dashed: true)
       :previewed => paint_rail(canvas, from, to, colors.white)
       :placed => {
-        paint_trestle(canvas, from, to, color)
         if course[section] is :rough { paint_teeth(canvas, from, to) }
         paint_rail(canvas, from, to, color)
       }
@@ -22,6 +21,17 @@ pub fn paint(canvas: Painter, camera: Camera, course: Course, track: Track, colo
 
     canvas.disc(to, 3.5, color)
   }
+}
+
+pub fn paint_trestles(canvas: Painter, camera: Camera, track: Track, color: Color) {
+  for section, slope in track.slopes {
+    (from, to) = ends(camera, track, section)
+    if slope.kind == :placed { paint_trestle(canvas, from, to, color) }
+  }
+}
+
+fn ends(camera: Camera, track: Track, section: Int) -> (Point, Point) {
+  (camera.on_track(track, F64(section)), camera.on_track(track, F64(section + 1)))
 }
 
 fn paint_rail(canvas: Painter, from: Point, to: Point, color: Color) {

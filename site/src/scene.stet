@@ -1,12 +1,10 @@
 // What the picture shows at one moment, and where that falls on the canvas.
 import ./columns
+import ./outlook { assumed_drop }
 import ./painter { Point }
 import ./physics { Course }
 import ./race { Race }
 import ./ramp { Face, Ramp, Section }
-
-// An empty section is drawn as if it had this drop.
-pub const assumed_drop: Face = 3
 
 // A `previewed` section shows the roll that you're about to put there.
 pub type SlopeKind = empty | previewed | placed

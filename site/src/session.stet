@@ -23,6 +23,13 @@ pub live aim: Section? = if @pointed_section is some(section)
   none
 }
 
+// Your ramp, with the roll in hand where you're aiming it.
+pub live planned_ramp = if @aim is some(section) and @your_roll is some(roll) {
+  @current.yours.after(roll, :place(section))
+} else {
+  @current.yours
+}
+
 pub fn point_at(section: Section?) { @pointed_section = section }
 
 fn linked_number() -> GameNumber? { GameNumber.of(try (try router.query("game")).to_int()) }

@@ -1,5 +1,5 @@
 .sections { display: grid; grid-template-columns: var(--section-columns); align-items: center; padding-bottom: 0.4rem }
-.signs { align-items: end; padding-top: 0.5rem }
+.signs { align-items: end; padding-block: 0.5rem 0.6rem }
 .owner { color: var(--player); font-size: 0.72rem; font-weight: 700; text-align: center }
 
 .sign { display: grid; color: var(--muted-foreground); font-size: 0.85rem; line-height: 1.25; text-align: center }
@@ -13,6 +13,9 @@
 button.slot:disabled { opacity: 1 }
 button.slot:enabled { border: 1.5px dashed #ffb84d88; cursor: pointer }
 button.slot:enabled:is(:hover, :focus-visible) { border: 1.5px solid var(--you); background: #ffb84d22 }
+
+.speed { position: absolute; top: -0.45rem; padding-inline: 0.3rem; border-radius: 1rem; background: var(--rough); color: var(--background); font-size: 0.62rem; font-weight: 700; line-height: 1.35; white-space: nowrap }
+.speed.good { background: var(--slow) }
 
 .offered { opacity: 0.1; transition: opacity 0.12s }
 .slot:is(:hover, :focus-visible) .offered { opacity: 0.7 }

@@ -1,5 +1,6 @@
 // The rows above the picture: each section's mark, your numbers and the rival's.
 import ./die { Die }
+import ./outlook
 import ./physics { Surface }
 import ./ramp { Section, section_count }
 import ./session
@@ -71,7 +72,19 @@ view YourSlot(section: Section) {
     } else if session.your_roll is some(roll) {
       <span class="offered"><Die face={roll}/></span>
     }
+    if session.current.course[section] is :slow(_) { <Speedometer section={section}/> }
   </button>
+}
+
+// How fast your ball is set to leave a slow zone.
+view Speedometer(section: Section) {
+  course = session.current.course
+  chance = outlook.bonus_chance(course, session.planned_ramp, section)
+  energy = outlook.estimate(course, session.planned_ramp).crossings[section].exit
+
+  <small class="speed" class.good={chance.is_good}>
+    "{chance.symbol}{words.speed(energy)}"<span class="roomy">" m/s"</span>
+  </small>
 }
 
 view RivalSlot(section: Section) {

@@ -66,6 +66,8 @@ fn current_scene() -> Scene {
 fn paint(canvas: Painter, shown: Scene) {
   camera = shown.camera(canvas.width, canvas.height)
   scenery.paint(canvas, camera, shown.course)
+  rails.paint_trestles(canvas, camera.far_lane(), shown.rivals, colors.rival)
+  rails.paint_trestles(canvas, camera, shown.yours, colors.you)
   rails.paint(canvas, camera.far_lane(), shown.course, shown.rivals, colors.rival)
   rails.paint(canvas, camera, shown.course, shown.yours, colors.you)
 

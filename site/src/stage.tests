@@ -24,9 +24,9 @@ test "each ramp is drawn with its own drops" {
   play(tab, "38")
   wait(1s)
 
-  // Your 5 and the rival's 4 each follow two empty sections.
+  // Your 5 follows two empty sections, and the rival's 4 follows a 5 and an empty one.
   expect color_at(tab, 2.5, 3.0 + 3.0 + 2.5) == amber
-  expect color_at(tab, 2.75, 3.0 + 3.0 + 3.0, lift: 18.0) == blue
+  expect color_at(tab, 2.25, 5.0 + 3.0 + 1.0, lift: 18.0) == blue
 }
 
 test "pointing at a section previews the roll there, until the pointer leaves" {
@@ -51,12 +51,12 @@ test "a click on the picture fills the section under that button, just once" {
 test "your winning ball is on the line while the rival's is still in the last section" {
   tab = open_game()
   finish_game(tab, winning_moves)
-  expect color_at(tab, 8.0, 28.0, lift: 30.0) == blue
+  expect color_at(tab, 8.0, 29.0, deepest: 29.0, lift: 30.0) == blue
   tab.type("Race time in milliseconds", "4284")
   wait(1s)
-  expect color_at(tab, 8.0, 25.0, lift: 12.0) == amber
-  expect color_at(tab, 8.0, 28.0, lift: 30.0) != blue
+  expect color_at(tab, 8.0, 25.0, deepest: 29.0, lift: 12.0) == amber
+  expect color_at(tab, 8.0, 29.0, deepest: 29.0, lift: 30.0) != blue
 
-  // The rival's ball is 105 ms into a section that takes 464 ms.
-  expect color_at(tab, 7.208, 23.0 + 0.208 * 5.0, lift: 32.0) == blue
+  // The rival's ball is 131 ms into a section that takes 359 ms.
+  expect color_at(tab, 7.355, 27.0 + 0.355 * 2.0, deepest: 29.0, lift: 30.0) == blue
 }

@@ -11,6 +11,12 @@ h2 { font-size: 1.3rem }
 
 .news { padding: 0.75rem; border-radius: 0.6rem; background: #5cd3ff14; color: #cdeefc }
 
+.outlook { display: grid; gap: 0.4rem; margin: 0; padding: 0; color: var(--muted-foreground) }
+.outlook li { display: flex; justify-content: space-between; gap: 0.5rem; margin: 0 }
+.outlook b { color: var(--foreground); white-space: nowrap }
+.outlook .good { color: var(--slow) }
+.outlook .bad { color: var(--rough) }
+
 @media (prefers-reduced-motion: no-preference) {
   .roll { animation: tumble 0.45s cubic-bezier(0.2, 0.9, 0.3, 1.15) }
 }

@@ -1,5 +1,6 @@
 // The panel beside the board while the ramps are being built.
 import ./die { Die }
+import ./outlook
 import ./ramp { Ramp, max_discards }
 import ./session
 import ./words
@@ -34,6 +35,29 @@ pub view TurnPanel() {
       "A steep drop early gives speed that lasts."
     }
   </p>
+  <Outlook/>
+}
+
+view Outlook() {
+  course = session.current.course
+  estimate = outlook.estimate(course, session.planned_ramp)
+
+  <ul class="outlook">
+    <li>
+      "Your time, with {outlook.assumed_drop}s in the gaps "
+      <b>{words.seconds(estimate.total_ms())}</b>
+    </li>
+    for section, surface in course key section {
+      if surface is not :slow(_) { continue }
+      chance = outlook.bonus_chance(course, session.planned_ramp, section)
+      <li>
+        "Section {section + 1}'s bonus "
+        <b class={if chance.is_good { "good" } else { "bad" }}>
+          {chance.label}
+        </b>
+      </li>
+    }
+  </ul>
 }
 
 view DiscardButton() {

@@ -1,7 +1,7 @@
 // How the page puts its numbers and events into words.
 import ./game { Turn }
 import ./lead
-import ./physics { Crossing }
+import ./physics { Crossing, Energy }
 import ./race { Race }
 import ./rival { Rival }
 
@@ -15,6 +15,12 @@ pub fn signed(ms: Int) -> Text {
 pub fn bonus(ms: Int) -> Text { "{(F64(ms) / 1000.0).to_fixed(2)}s" }
 
 pub fn meters(mm: Int) -> Text { "{(F64(mm) / 1000.0).to_fixed(1)} m" }
+
+// In meters a second. It's rounded up, so that a speed over a limit never looks equal to it.
+pub fn speed(energy: Energy) -> Text {
+  tenths = physics.speed_mm_per_s(energy).ceil_div(100)
+  "{tenths / 10}.{tenths % 10}"
+}
 
 pub fn rivals_move(opponent: Rival, turn: Turn) -> Text {
   deed = match turn.rivals_move {
