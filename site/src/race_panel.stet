@@ -1,4 +1,5 @@
 // The panel beside the board once both ramps are full.
+import ./die { Die }
 import ./physics { Run }
 import ./playback
 import ./race { Race }
@@ -29,6 +30,7 @@ pub view RacePanel(shown: Race) {
     <div class="clock rival"><Stopwatch owner={opponent.title} run={shown.rivals}/></div>
   </div>
   if playback.has_result {
+    <Hindsight your_ms={shown.yours.total_ms()}/>
     <Afterward/>
   } else {
     // This appears near the button that may have just been double-clicked.
@@ -47,6 +49,25 @@ view Stopwatch(owner: Str, run: Run) {
   </small>
 }
 
+view Hindsight(your_ms: Int) {
+  best = session.best_ramp else return
+  best_ms = physics.run(session.current.course, best).total_ms()
+
+  <div class="hindsight">
+    <b>"The fastest ramp in hindsight"</b>
+    <div class="best">
+      for section, drop in best key section { <Die face={drop}/> }
+    </div>
+    <p class="muted">
+      if best_ms == your_ms {
+        "Perfect! These ten rolls make no faster ramp than yours."
+      } else {
+        "Knowing all ten rolls, you could have run {words.seconds(best_ms)} on the dotted line."
+      }
+    </p>
+  </div>
+}
+
 view Afterward() {
   <div class="afterward">
     <div class="replay">
@@ -60,6 +81,7 @@ view Afterward() {
         on.input={playback.pause_at(value)}
       />
     </div>
+    <button on.click={session.retry()}>"Retry these rolls"</button>
     <button class="primary" on.click={session.start_new(session.current.rival)}>
       "Play again"
     </button>

@@ -47,3 +47,14 @@ test "a new game in the middle of a race starts clean" {
   expect row(tab, "you") == "........" and row(tab, "rival") == "........"
   expect tab.has_text(css("h2"), "Roll 1 is")
 }
+
+test "after a loss, the fastest ramp is shown, and a retry can build it" {
+  tab = open_game()
+  finish_game(tab, losing_moves)
+  faces = List.filled_by(8, i => tab.name_of(css(".best svg:nth-child({i + 1})")))
+  expect faces.join("") == "52422433"
+  expect tab.has_text(css(".hindsight"), "you could have run 4.284 s")
+  tab.click("Retry these rolls")
+  finish_game(tab, winning_moves)
+  expect tab.has_text(css(".hindsight"), "Perfect!")
+}

@@ -2,6 +2,7 @@
 import ./colors { Color }
 import ./painter { Painter, Point }
 import ./physics { Course }
+import ./ramp { Drops }
 import ./scene { Camera, Track }
 
 pub fn paint(canvas: Painter, camera: Camera, course: Course, track: Track, color: Color) {
@@ -28,6 +29,15 @@ pub fn paint_trestles(canvas: Painter, camera: Camera, track: Track, color: Colo
     (from, to) = ends(camera, track, section)
     if slope.kind == :placed { paint_trestle(canvas, from, to, color) }
   }
+}
+
+pub fn paint_outline(canvas: Painter, camera: Camera, drops: Drops) {
+  var corners = List<Point>()
+  for i in 0..=drops.size {
+    corners.push(camera.point(F64(i), drops[..i].sum(drop => F64(drop))))
+  }
+
+  canvas.line(corners, colors.white.faded(0.8), width: 1.5, is_dashed: true)
 }
 
 fn ends(camera: Camera, track: Track, section: Int) -> (Point, Point) {

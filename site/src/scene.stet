@@ -4,7 +4,7 @@ import ./outlook { assumed_drop }
 import ./painter { Point }
 import ./physics { Course }
 import ./race { Race }
-import ./ramp { Face, Ramp, Section }
+import ./ramp { Drops, Face, Ramp, Section }
 
 // A `previewed` section shows the roll that you're about to put there.
 pub type SlopeKind = empty | previewed | placed
@@ -41,7 +41,14 @@ fn Track.trail(edit self, earlier: Track, lag: F64) {
   }
 }
 
-pub data Scene { course: Course, yours: Track, rivals: Track, race: Race?, clock_ms: F64 }
+pub data Scene {
+  course: Course,
+  yours: Track,
+  rivals: Track,
+  race: Race?,
+  clock_ms: F64,
+  best: Drops?,
+}
 
 pub fn Scene.trail(edit self, earlier: Scene, elapsed_ms: F64) {
   lag = (-elapsed_ms / 70.0).exp()
@@ -51,10 +58,11 @@ pub fn Scene.trail(edit self, earlier: Scene, elapsed_ms: F64) {
 
 pub data Camera { width: F64, top: F64, pixels_per_meter: F64 }
 
-// Heights are scaled so that the deeper track fits.
+// Heights are scaled so that the deepest track fits.
 pub fn Scene.camera(self, width: F64, height: F64) -> Camera {
   (headroom, footroom, least_depth) = (48.0, 24.0, 28.0)
-  depth = max(least_depth, max(@yours.depth(), @rivals.depth()))
+  var depth = max(least_depth, max(@yours.depth(), @rivals.depth()))
+  if @best is some(drops) { depth = max(depth, drops.sum(drop => F64(drop))) }
   Camera { width, top: headroom, pixels_per_meter: (height - headroom - footroom) / depth }
 }
 

@@ -2,8 +2,9 @@
 import router
 import ./deal { GameNumber }
 import ./game { Game }
+import ./hindsight
 import ./playback
-import ./ramp { Move, Section }
+import ./ramp { Drops, Move, Section }
 import ./rival { Rival }
 
 pub var number = linked_number() else random_number()
@@ -11,6 +12,12 @@ pub var current = dealt(@number, linked_rival() else :bernoulli)
 var pointed_section: Section? = none
 
 pub live race = @current.race()
+
+pub live best_ramp: Drops? = if playback.has_result {
+  hindsight.fastest_ramp(deal.course(@number), deal.rolls(@number))
+} else {
+  none
+}
 
 // The roll that you have to play now, if there is one.
 pub live your_roll = if @current.yours.is_full() { none } else { @current.roll() }
@@ -57,8 +64,12 @@ task let_rival_finish {
   }
 }
 
-pub fn start_new(opponent: Rival) {
-  @number = random_number()
+pub fn start_new(opponent: Rival) { start(random_number(), opponent) }
+
+pub fn retry() { start(@number, @current.rival) }
+
+fn start(game_number: GameNumber, opponent: Rival) {
+  @number = game_number
   @current = dealt(@number, opponent)
   playback.reset()
   router.replace("/")

@@ -60,6 +60,7 @@ fn current_scene() -> Scene {
     rivals: Track(game.rivals),
     race: session.race,
     clock_ms: playback.clock_ms,
+    best: session.best_ramp,
   }
 }
 
@@ -68,6 +69,7 @@ fn paint(canvas: Painter, shown: Scene) {
   scenery.paint(canvas, camera, shown.course)
   rails.paint_trestles(canvas, camera.far_lane(), shown.rivals, colors.rival)
   rails.paint_trestles(canvas, camera, shown.yours, colors.you)
+  if shown.best is some(drops) { rails.paint_outline(canvas, camera, drops) }
   rails.paint(canvas, camera.far_lane(), shown.course, shown.rivals, colors.rival)
   rails.paint(canvas, camera, shown.course, shown.yours, colors.you)
 
