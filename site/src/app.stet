@@ -3,15 +3,12 @@ import ./race_panel { RacePanel }
 import ./session
 import ./slots { Slots }
 import ./stage { Stage }
+import ./top_bar { TopBar }
 import ./turn_panel { TurnPanel }
 
 view Page() {
   <main class="game dark">
-    <header class="top">
-      <img src="/icon.svg" alt="" width="32" height="32"/>
-      <h1>"Roll a Faster Ramp"</h1>
-      <button on.click={session.start_new(session.current.rival)}>"New game"</button>
-    </header>
+    <TopBar/>
     <section class="board" aria-label="The ramps">
       <Slots/>
       <Stage/>

@@ -5,10 +5,10 @@ import ./physics { Course }
 import ./ramp { Drops, Face, Move, Ramp }
 
 // They differ only in how many futures they try for each move.
-pub table Rival | title: Str  | futures: Int {
-  galileo       | "Galileo"   | 1
-  bernoulli     | "Bernoulli" | 6
-  newton        | "Newton"    | 60
+pub table Rival | title: Str  | level: Str | futures: Int {
+  galileo       | "Galileo"   | "easy"     | 1
+  bernoulli     | "Bernoulli" | "fair"     | 6
+  newton        | "Newton"    | "hard"     | 120
 }
 
 // What the rival expects its race time to be after a move.

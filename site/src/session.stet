@@ -12,6 +12,7 @@ pub var current = dealt(@number, linked_rival() else :bernoulli)
 var pointed_section: Section? = none
 
 pub live race = @current.race()
+pub live is_half_built = not @current.turns.is_empty() and not @current.yours.is_full()
 
 pub live best_ramp: Drops? = if playback.has_result {
   hindsight.fastest_ramp(deal.course(@number), deal.rolls(@number))

@@ -1,0 +1,40 @@
+import widgets/dialog
+import widgets/tooltips
+import ./rival { Rival }
+import ./session
+
+pub view TopBar() {
+  <header class="top">
+    <img src="/icon.svg" alt="" width="32" height="32"/>
+    <h1>"Roll a Faster Ramp"</h1>
+    <div class="segmented" role="group" aria-label="Your rival">
+      for opponent in Rival.all {
+        <button
+          aria-pressed={opponent == session.current.rival}
+          data-tip="Tries each move against {opponent.futures.with_noun("future", "futures")}"
+          on.click={if opponent != session.current.rival { ask_for_new_game(opponent) }}
+        >
+          "{opponent.title} "<small>{opponent.level}</small>
+        </button>
+      }
+    </div>
+    <button on.click={ask_for_new_game(session.current.rival)}>"New game"</button>
+  </header>
+  <dialog.ConfirmDialog/>
+  <tooltips.Tooltips/>
+}
+
+pub action ask_for_new_game(opponent: Rival) {
+  skip if running
+
+  if session.is_half_built {
+    is_sure = await dialog.confirm(
+      "Leave this ramp unfinished?",
+      accept: "Leave it",
+      decline: "Keep building",
+    )
+    if not is_sure { return }
+  }
+
+  session.start_new(opponent)
+}

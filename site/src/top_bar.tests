@@ -1,0 +1,23 @@
+import test_tabs { css }
+import ./playing { open_game, play, row }
+
+with test_tabs
+
+test "choosing a rival starts a game against them" {
+  tab = open_game()
+  tab.click("Galileo easy")
+  play(tab, "1")
+  expect tab.has_text(css(".news"), "Galileo tried 9 moves against 1 future,")
+}
+
+test "a half-built ramp is only left if you say so" {
+  tab = open_game()
+  button = each("New game", "Newton hard")
+  play(tab, "12")
+  tab.click(button)
+  tab.click("Keep building")
+  expect row(tab, "you") == "54......"
+  tab.click(button)
+  tab.click("Leave it")
+  expect row(tab, "you") == "........"
+}
