@@ -56,3 +56,11 @@ test "the outlook follows the section that you point at, and then your moves" {
   play(tab, "3")
   expect tab.texts(css(".speed")) == ["✓11.8 m/s", "✗14.4 m/s"]
 }
+
+test "the rival's row shows what it expected of the sections that it passed over" {
+  tab = open_game()
+  play(tab, "12")
+
+  // Its forecasts for the 4 are 4485, 4305, 4374, 4386, 4365, 4366 and 4390 ms.
+  expect tab.texts(css(".cost")) == ["+0.180", "+0.069", "+0.081", "+0.060", "+0.061", "+0.085"]
+}

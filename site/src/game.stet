@@ -8,6 +8,13 @@ import ./rival { Forecast, Rival }
 
 pub data Turn { roll: Face, your_move: Move, rivals_move: Move, forecasts: List<Forecast> }
 
+// How much slower the rival expected this move to be than the one that it made, if it tried it.
+pub fn Turn.cost_ms(self, move: Move) -> Int? {
+  tried = try @forecasts.first_where(forecast => forecast.move == move)
+  chosen = try @forecasts.first_where(forecast => forecast.move == @rivals_move)
+  tried.average_ms - chosen.average_ms
+}
+
 // `rolls` is private, so no other file can look ahead in it.
 pub type Game {
   pub readonly course: Course,

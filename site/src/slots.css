@@ -17,6 +17,8 @@ button.slot:enabled:is(:hover, :focus-visible) { border: 1.5px solid var(--you);
 .speed { position: absolute; top: -0.45rem; padding-inline: 0.3rem; border-radius: 1rem; background: var(--rough); color: var(--background); font-size: 0.62rem; font-weight: 700; line-height: 1.35; white-space: nowrap }
 .speed.good { background: var(--slow) }
 
+.cost { color: #5cd3ffb0; font-size: clamp(0.6rem, 1.4vw, 0.72rem) }
+
 .offered { opacity: 0.1; transition: opacity 0.12s }
 .slot:is(:hover, :focus-visible) .offered { opacity: 0.7 }
 

@@ -93,6 +93,14 @@ view RivalSlot(section: Section) {
       <span class="placed"><Die face={drop}/></span>
     } else {
       <span class="sr-only">"empty"</span>
+      turn = session.current.turns.last() else return
+      cost_ms = turn.cost_ms(:place(section)) else return
+      <small
+        class="cost"
+        data-tip="In the futures tried, a {turn.roll} here averaged {words.seconds(cost_ms)} slower"
+      >
+        {words.signed(cost_ms)}
+      </small>
     }
   </div>
 }

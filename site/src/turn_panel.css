@@ -9,7 +9,7 @@ h2 { font-size: 1.3rem }
 .discards span { flex: 1; color: var(--player) }
 .discards i { width: var(--die-size); height: var(--die-size); border: 1.5px dashed #565c8f; border-radius: 0.35rem }
 
-.news { padding: 0.75rem; border-radius: 0.6rem; background: #5cd3ff14; color: #cdeefc }
+.news { display: grid; gap: 0.25rem; padding: 0.75rem; border-radius: 0.6rem; background: #5cd3ff14; color: #cdeefc }
 
 .outlook { display: grid; gap: 0.4rem; margin: 0; padding: 0; color: var(--muted-foreground) }
 .outlook li { display: flex; justify-content: space-between; gap: 0.5rem; margin: 0 }

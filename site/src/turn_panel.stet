@@ -29,7 +29,10 @@ pub view TurnPanel() {
   </div>
   <p class="news" role="status">
     if game.turns.last() is some(turn) {
-      {words.rivals_move(game.rival, turn)}
+      <span>{words.rivals_move(game.rival, turn)}</span>
+      if not game.rivals.is_full() {
+        <small>"Its row shows how much slower the others looked."</small>
+      }
     } else {
       "{game.rival.title} gets the same rolls as you. Fill all eight sections, and the balls race. "
       "A steep drop early gives speed that lasts."
