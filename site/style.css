@@ -53,6 +53,7 @@
 
 .board { grid-area: board; overflow: hidden }
 .panel { grid-area: panel; gap: 1rem; padding: 1.125rem; overflow-y: auto }
+.panel footer { display: grid; justify-items: center; gap: 0.25rem; margin-top: auto; padding-top: 0.75rem; border-top: 1px solid var(--border); color: var(--muted-foreground) }
 
 @media (max-width: 860px) {
   .game {

@@ -1,5 +1,6 @@
 import ./graph { Graph }
 import ./race_panel { RacePanel }
+import ./saved
 import ./session
 import ./slots { Slots }
 import ./stage { Stage }
@@ -20,6 +21,18 @@ view Page() {
       } else {
         <TurnPanel/>
       }
+      <Footer/>
     </aside>
   </main>
+}
+
+view Footer() {
+  tally = saved.results.against(session.current.rival)
+
+  <footer>
+    <span class="record">
+      "Against {session.current.rival.title}: {tally.won} won, {tally.lost} lost"
+      if tally.tied > 0 { ", {tally.tied} tied" }
+    </span>
+  </footer>
 }

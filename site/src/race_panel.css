@@ -10,7 +10,6 @@ h2 { color: var(--player, inherit); font-size: 1.25rem }
 .hindsight { display: grid; gap: 0.5rem }
 .best { --die-size: 1.75rem; display: flex; gap: 0.25rem }
 
-.afterward { margin-top: auto }
 .replay { display: flex; align-items: center; gap: 0.75rem }
 .replay input { flex: 1; min-width: 0 }
 

@@ -1,4 +1,5 @@
 // One player's ramp while it's being built, and the moves that build it.
+import json { Json }
 
 pub const section_count = 8
 pub const max_discards = 2
@@ -7,6 +8,7 @@ pub const max_discards = 2
 pub type Face = Int where 1 <= it <= 6
 pub type Section = Int where 0 <= it < section_count
 pub type Move = place(Section) | discard
+pub Move is Json
 
 // The drops of a finished ramp, from the start to the finish.
 pub type Drops = List<Face> where it.size == section_count

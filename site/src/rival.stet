@@ -1,5 +1,6 @@
 // The rival tries each move against futures that it makes up. It's given only the course, its own
 // ramp and the roll in hand, so it has no way to see the real rolls.
+import json { Json }
 import random { Rng }
 import ./physics { Course }
 import ./ramp { Drops, Face, Move, Ramp }
@@ -10,6 +11,8 @@ pub table Rival | title: Str  | level: Str | futures: Int {
   bernoulli     | "Bernoulli" | "fair"     | 6
   newton        | "Newton"    | "hard"     | 120
 }
+
+pub Rival is Json
 
 // What the rival expects its race time to be after a move.
 pub data Forecast { move: Move, average_ms: Int }

@@ -1,15 +1,18 @@
 // The game that's on the screen.
 import router
-import ./deal { GameNumber }
-import ./game { Game }
+import ./deal
 import ./hindsight
 import ./playback
 import ./ramp { Drops, Move, Section }
 import ./rival { Rival }
+import ./saved { Progress }
 
-pub var number = linked_number() else random_number()
-pub var current = dealt(@number, linked_rival() else :bernoulli)
+var opening = saved.opening_game()
+pub var current = @opening.replayed()
 var pointed_section: Section? = none
+
+pub live number = @opening.number
+live progress = Progress { ..@opening, moves: @current.turns.map(turn => turn.your_move) }
 
 pub live race = @current.race()
 pub live is_half_built = not @current.turns.is_empty() and not @current.yours.is_full()
@@ -40,16 +43,6 @@ pub live planned_ramp = if @aim is some(section) and @your_roll is some(roll) {
 
 pub fn point_at(section: Section?) { @pointed_section = section }
 
-fn linked_number() -> GameNumber? { GameNumber.of(try (try router.query("game")).to_int()) }
-
-fn linked_rival() -> Rival? { Rival.from_name(try router.query("rival")) }
-
-fn random_number() -> GameNumber { 1 + Random.below(deal.last_game_number) }
-
-fn dealt(game_number: GameNumber, opponent: Rival) -> Game {
-  Game(deal.course(game_number), deal.rolls(game_number), opponent)
-}
-
 pub fn play(move: Move) {
   if @your_roll is none { return }
   if @current.play(move) { @pointed_section = none }
@@ -65,13 +58,28 @@ task let_rival_finish {
   }
 }
 
-pub fn start_new(opponent: Rival) { start(random_number(), opponent) }
+task save_progress {
+  restart on @progress
 
-pub fn retry() { start(@number, @current.rival) }
+  saved.keep(@progress)
+}
 
-fn start(game_number: GameNumber, opponent: Rival) {
-  @number = game_number
-  @current = dealt(@number, opponent)
+pub fn start_new(opponent: Rival) {
+  saved.prefer(opponent)
+  start(saved.random_game(opponent))
+}
+
+pub fn retry() { start(Progress { number: @number, rival: @current.rival }) }
+
+fn start(next: Progress) {
+  // Leaving a race that's under way doesn't get you out of its result.
+  record_result()
+  @opening = next
+  @current = next.replayed()
   playback.reset()
   router.replace("/")
+}
+
+pub fn record_result() {
+  if @race is some(race) { saved.add_result(@number, @current.rival, race.outcome()) }
 }

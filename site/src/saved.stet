@@ -1,0 +1,55 @@
+// What the browser keeps, and which game the page opens with.
+import json { Json }
+import router
+import storage
+import ./deal { GameNumber }
+import ./game { Game }
+import ./race { Outcome }
+import ./ramp { Move }
+import ./record { Record }
+import ./rival { Rival }
+
+// A game is saved as your moves, and is restored by playing them, so no save can break a rule.
+pub data Progress { number: GameNumber, rival: Rival, moves: List<Move> = [] }
+pub Progress is Json
+
+pub fn Progress.replayed(self) -> Game {
+  var restored = Game(deal.course(@number), deal.rolls(@number), @rival)
+  for move in @moves {
+    if not restored.play(move) { break }
+  }
+
+  restored
+}
+
+// Each tab has its own game, and they all share the rest.
+live game_slot = storage.slot<Progress?>("game", none, area: :tab)
+live rival_slot = storage.slot("rival", Rival.galileo)
+live record_slot = storage.slot("record", Record {})
+
+pub live results = @record_slot.value
+
+pub fn keep(progress: Progress) { @game_slot.set(progress) }
+
+pub fn prefer(opponent: Rival) { @rival_slot.set(opponent) }
+
+pub fn add_result(number: GameNumber, opponent: Rival, outcome: Outcome) {
+  @record_slot.change(it => it.add(number, opponent, outcome))
+}
+
+pub fn random_game(opponent: Rival) -> Progress {
+  Progress { number: 1 + Random.below(deal.last_game_number), rival: opponent }
+}
+
+// This tab's game carries on, unless the address names another.
+pub fn opening_game() -> Progress {
+  linked = linked_game() else return @game_slot.value else random_game(@rival_slot.value)
+  kept = @game_slot.value else return linked
+  if kept.number == linked.number and kept.rival == linked.rival { kept } else { linked }
+}
+
+fn linked_game() -> Progress? {
+  digits = try router.query("game")
+  number = try GameNumber.of(try digits.to_int())
+  Progress { number, rival: Rival.from_name(router.query("rival") else "") else @rival_slot.value }
+}

@@ -1,0 +1,56 @@
+import test_tabs { css, wait }
+import ./playing { copied_moves, finish_game, losing_moves, open_game, play, row, winning_moves }
+
+with test_tabs
+
+test "a reload doesn't take back a move" {
+  tab = open_game()
+  play(tab, "8d")
+  tab.reload()
+  expect row(tab, "you") == ".......5" and row(tab, "rival") == "5.4....."
+  expect tab.is_visible("Roll 3 is a 2")
+}
+
+test "a link to another game replaces this one" {
+  tab = open_game()
+  play(tab, "8")
+  tab.visit("/?game=2&rival=newton")
+  expect row(tab, "you") == "........" and tab.is_visible("Roll 1 is a 1")
+}
+
+test "a game counts once, through a replay, a reload and a retry" {
+  tab = open_game()
+  finish_game(tab, losing_moves)
+  tab.click("Watch again")
+  wait(9s)
+  tab.reload()
+  tab.click("Skip to the finish")
+  tab.click("Retry these rolls")
+  finish_game(tab, winning_moves)
+  expect tab.texts(css(".record")) == ["Against Bernoulli: 0 won, 1 lost"]
+}
+
+test "the record doesn't spoil a race, but leaving the race still counts it" {
+  tab = open_game()
+  play(tab, winning_moves)
+  expect tab.texts(css(".record")) == ["Against Bernoulli: 0 won, 0 lost"]
+  tab.click("New game")
+  expect tab.texts(css(".record")) == ["Against Bernoulli: 1 won, 0 lost"]
+  tab.click("Newton hard")
+  expect tab.texts(css(".record")) == ["Against Newton: 0 won, 0 lost"]
+}
+
+test "two tabs build their own ramps, and only the first to finish a game counts" {
+  (first, second) = (open_game(), open_game())
+  play(first, copied_moves)
+  play(second, winning_moves)
+  first.click("Skip to the finish")
+  second.click("Skip to the finish")
+  expect first.is_visible("A dead heat") and second.is_visible("You win by 0.228 s")
+  expect second.texts(css(".record")) == ["Against Bernoulli: 0 won, 0 lost, 1 tied"]
+}
+
+test "a save that breaks the rules is only followed up to there" {
+  cheat = Progress { number: 3, rival: :galileo, moves: [:place(0), :place(0), :place(1)] }
+  expect cheat.replayed().yours.filled_with(1) == [5, 1, 1, 1, 1, 1, 1, 1]
+}
