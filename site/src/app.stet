@@ -1,4 +1,5 @@
 import ./graph { Graph }
+import ./keys
 import ./race_panel { RacePanel }
 import ./saved
 import ./session
@@ -8,7 +9,7 @@ import ./top_bar { TopBar }
 import ./turn_panel { TurnPanel }
 
 view Page() {
-  <main class="game dark">
+  <main class="game dark" on.keydown={keys.press(event)}>
     <TopBar/>
     <section class="board" aria-label="The ramps">
       <Slots/>

@@ -1,12 +1,19 @@
+import icons { Icon }
 import widgets/dialog
 import widgets/tooltips
+import ./help { Help }
 import ./rival { Rival }
 import ./session
 
 pub view TopBar() {
+  var shows_help = false
+
   <header class="top">
     <img src="/icon.svg" alt="" width="32" height="32"/>
     <h1>"Roll a Faster Ramp"</h1>
+    <button class="ghost" aria-label="How to play" on.click={@shows_help = true}>
+      <Icon name={icons.book_open}/><span class="wide-only">"How to play"</span>
+    </button>
     <div class="segmented" role="group" aria-label="Your rival">
       for opponent in Rival.all {
         <button
@@ -20,6 +27,7 @@ pub view TopBar() {
     </div>
     <button on.click={ask_for_new_game(session.current.rival)}>"New game"</button>
   </header>
+  if @shows_help { <Help on.close={@shows_help = false}/> }
   <dialog.ConfirmDialog/>
   <tooltips.Tooltips/>
 }

@@ -1,0 +1,37 @@
+// The keyboard's shortcuts.
+import widgets/shortcuts { Command }
+import ./ramp { Move, section_count }
+import ./session
+import ./top_bar
+
+type Shortcut = play(Move) | new_game
+
+live commands = all_commands()
+var listener = shortcuts.Listener()
+
+fn all_commands() -> List<Command<Shortcut>> {
+  var all: List<Command<Shortcut>> = [
+    Command { id: :play(:discard), label: "Discard", keys: "d" },
+    Command { id: :new_game, label: "New game", keys: "n" },
+  ]
+
+  for section in 0..section_count {
+    all.push(Command {
+      id: :play(:place(section)),
+      label: "Section {section + 1}",
+      keys: "{section + 1}",
+    })
+  }
+
+  all
+}
+
+pub fn press(event: KeyEvent) {
+  // A key that's held down would otherwise spend both discards.
+  if event.repeat { return }
+  shortcut = @listener.press(event, @commands) else return
+  match shortcut {
+    :play(move) => session.play(move)
+    :new_game => top_bar.ask_for_new_game(session.current.rival)
+  }
+}

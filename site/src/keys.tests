@@ -1,0 +1,31 @@
+import test_tabs
+import ./playing { open_game, row }
+
+with test_tabs
+
+test "a digit places the roll, but never over another" {
+  tab = open_game()
+  for key in ["8", "8", "9", "0", "1"] { tab.press(key) }
+  expect row(tab, "you") == "4......5"
+}
+
+test "D discards one roll however long it's held, and never a third" {
+  tab = open_game()
+  tab.key_down("d")
+  tab.key_repeat("d")
+  tab.key_up("d")
+  expect tab.is_visible("Roll 2 is a 4")
+  tab.press("d")
+  tab.press("d")
+  expect tab.is_visible("Roll 3 is a 2")
+}
+
+test "keys don't reach the game through a dialog" {
+  tab = open_game()
+  tab.press("1")
+  if each(true, false) { tab.press("n") } else { tab.click("How to play") }
+  tab.press("2")
+  tab.press("escape")
+  tab.press("3")
+  expect row(tab, "you") == "5.4....."
+}
