@@ -1,7 +1,7 @@
+import ./footer { Footer }
 import ./graph { Graph }
 import ./keys
 import ./race_panel { RacePanel }
-import ./saved
 import ./session
 import ./slots { Slots }
 import ./stage { Stage }
@@ -25,15 +25,4 @@ view Page() {
       <Footer/>
     </aside>
   </main>
-}
-
-view Footer() {
-  tally = saved.results.against(session.current.rival)
-
-  <footer>
-    <span class="record">
-      "Against {session.current.rival.title}: {tally.won} won, {tally.lost} lost"
-      if tally.tied > 0 { ", {tally.tied} tied" }
-    </span>
-  </footer>
 }

@@ -1,4 +1,4 @@
-import test_tabs { css, wait }
+import test_tabs { css, open_tab, wait }
 import ./playing { copied_moves, finish_game, losing_moves, open_game, play, row, winning_moves }
 
 with test_tabs
@@ -53,4 +53,18 @@ test "two tabs build their own ramps, and only the first to finish a game counts
 test "a save that breaks the rules is only followed up to there" {
   cheat = Progress { number: 3, rival: :galileo, moves: [:place(0), :place(0), :place(1)] }
   expect cheat.replayed().yours.filled_with(1) == [5, 1, 1, 1, 1, 1, 1, 1]
+}
+
+test "a copied link gives a friend the same course, rolls and rival" {
+  yours = open_tab("/")
+  yours.click("Newton hard")
+  play(yours, "1234")
+  yours.click(css("footer button"))
+  (_, query) = (yours.copied() else "").cut('?')
+
+  friends = open_tab("/?{query else ""}", browser: "friend")
+  play(friends, "1234")
+  expect friends.texts(css(".sign")) == yours.texts(css(".sign"))
+  expect row(friends, "you") == row(yours, "you") and row(friends, "rival") == row(yours, "rival")
+  expect friends.has_text(css(".news"), "Newton")
 }
