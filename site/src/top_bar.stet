@@ -1,6 +1,7 @@
 import icons { Icon }
 import widgets/dialog
 import widgets/tooltips
+import ./bells
 import ./help { Help }
 import ./rival { Rival }
 import ./session
@@ -13,6 +14,14 @@ pub view TopBar() {
     <h1>"Roll a Faster Ramp"</h1>
     <button class="ghost" aria-label="How to play" on.click={@shows_help = true}>
       <Icon name={icons.book_open}/><span class="wide-only">"How to play"</span>
+    </button>
+    <button
+      class="ghost icon"
+      aria-label="Sound"
+      aria-pressed={bells.is_on}
+      on.click={bells.toggle()}
+    >
+      <Icon name={if bells.is_on { icons.volume_2 } else { icons.volume_x }}/>
     </button>
     <div class="segmented" role="group" aria-label="Your rival">
       for opponent in Rival.all {

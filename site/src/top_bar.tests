@@ -1,5 +1,5 @@
-import test_tabs { css }
-import ./playing { open_game, play, row }
+import test_tabs { css, wait }
+import ./playing { open_game, play, row, winning_moves }
 
 with test_tabs
 
@@ -20,4 +20,12 @@ test "a half-built ramp is only left if you say so" {
   tab.click(button)
   tab.click("Leave it")
   expect row(tab, "you") == "........"
+}
+
+test "a game plays through with the sound on" {
+  tab = open_game()
+  tab.click("Sound")
+  play(tab, winning_moves)
+  wait(8s)
+  expect tab.attribute("Sound", "aria-pressed") == "true" and tab.is_visible("You win by 0.228 s")
 }
