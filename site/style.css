@@ -51,7 +51,7 @@
   background: var(--card);
 }
 
-.board { grid-area: board; overflow: hidden }
+.board { grid-area: board; overflow: hidden; container-type: inline-size }
 .panel { grid-area: panel; gap: 1rem; padding: 1.125rem; overflow-y: auto }
 .panel footer { display: grid; justify-items: center; gap: 0.25rem; margin-top: auto; padding-top: 0.75rem; border-top: 1px solid var(--border); color: var(--muted-foreground) }
 
@@ -66,4 +66,10 @@
   .top { padding-inline: 0.5rem }
   .top h1 { font-size: 1.1rem }
   .panel { padding: 0.875rem }
+}
+
+@media (max-width: 480px) {
+  .top { column-gap: 0.4rem }
+  .top small { display: none }
+  .top .segmented { margin-right: auto }
 }

@@ -1,5 +1,5 @@
 import test_tabs { css, open_tab, wait }
-import ./playing { open_game, play, row }
+import ./playing { finish_game, open_game, play, row, winning_moves }
 
 with test_tabs
 
@@ -63,4 +63,14 @@ test "the rival's row shows what it expected of the sections that it passed over
 
   // Its forecasts for the 4 are 4485, 4305, 4374, 4386, 4365, 4366 and 4390 ms.
   expect tab.texts(css(".cost")) == ["+0.180", "+0.069", "+0.081", "+0.060", "+0.061", "+0.085"]
+}
+
+test "the page fits a phone, with the sections and the roll on one screen" {
+  tab = open_game()
+  tab.resize(360, 640)
+  discard = tab.bounding_box("Discard it")
+  expect discard.y + discard.height <= 640.0
+  expect not tab.overflows_horizontally(css("html"))
+  finish_game(tab, winning_moves)
+  expect not tab.overflows_horizontally(css("html, .gain, .panel"))
 }

@@ -1,6 +1,7 @@
 figure { flex: none; margin: 0; padding-block: 0.5rem; overflow: hidden }
 figcaption { display: flex; flex-wrap: wrap; gap: 0 0.75rem; margin: 0; padding-inline: 0.875rem; color: inherit; font-size: 0.75rem }
-figcaption b { margin-right: auto }
+.title { margin-right: auto }
+.title b { color: var(--foreground) }
 span, li { color: var(--player, var(--muted-foreground)) }
 canvas { display: block; width: 100%; height: clamp(5rem, 14svh, 9rem) }
 

@@ -19,7 +19,10 @@ live known_until = if session.race is some(race) {
 pub view Graph(shown: Race) {
   <figure>
     <figcaption>
-      <b>"Where the time was won"</b>
+      <span class="title">
+        <b>"Where the time was won"</b>
+        <span class="wide-only">" · the lead, and your gain in each section"</span>
+      </span>
       <span class="you">"▲ You ahead"</span>
       <span class="rival">"▼ {session.current.rival.title} ahead"</span>
     </figcaption>

@@ -21,7 +21,8 @@ pub view Help(on.close) {
         <dt class="slow">"Slow zones"</dt>
         <dd>
           "A ball that stays within the limit leaps ahead by the bonus. The tag on your section "
-          "gives your speed there, counting empty sections as {assumed_drop}s. Some bonuses cost more than they pay."
+          "gives your speed there, counting each empty section as a {assumed_drop}. Some bonuses "
+          "cost more than they pay."
         </dd>
         <dt class="rival">"Your rival"</dt>
         <dd>

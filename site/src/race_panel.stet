@@ -83,7 +83,7 @@ view Afterward() {
     </div>
     <button on.click={session.retry()}>"Retry these rolls"</button>
     <button class="primary" on.click={session.start_new(session.current.rival)}>
-      "Play again"
+      "Play new rolls"
     </button>
   </div>
 }

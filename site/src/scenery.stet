@@ -34,8 +34,8 @@ fn paint_stars_and_moon(canvas: Painter) {
     canvas.disc(star, 0.4 + 0.8 * rng.float(), colors.white.faded(0.6 - down))
   }
 
-  moon = Point(columns.x_at(canvas.width, 7.45), 0.16 * canvas.height)
   radius = 6.0 + canvas.width / 70.0
+  moon = Point(columns.x_at(canvas.width, 7.45), 4.0 * radius)
   canvas.glow(moon, 4.0 * radius, colors.white.faded(0.16))
   canvas.disc(moon, radius, from_hex(0xd9d6ee))
   for (right, down, size) in [(-0.3, -0.3, 0.24), (0.35, 0.1, 0.17), (-0.1, 0.5, 0.13)] {

@@ -19,7 +19,7 @@ button.slot:enabled:is(:hover, :focus-visible) { border: 1.5px solid var(--you);
 
 .cost { color: #5cd3ffb0; font-size: clamp(0.6rem, 1.4vw, 0.72rem) }
 
-.offered { opacity: 0.1; transition: opacity 0.12s }
+.offered { opacity: 0.16; transition: opacity 0.12s }
 .slot:is(:hover, :focus-visible) .offered { opacity: 0.7 }
 
 @media (prefers-reduced-motion: no-preference) {
@@ -28,11 +28,11 @@ button.slot:enabled:is(:hover, :focus-visible) { border: 1.5px solid var(--you);
 
 @keyframes land { from { opacity: 0; scale: 1.7 } }
 
-@media (max-width: 1100px) {
+@container (max-width: 760px) {
   .owner { justify-self: center; width: 0.7rem; height: 0.7rem; border-radius: 50%; background: var(--player); font-size: 0 }
 }
 
-@media (max-width: 640px) {
+@container (max-width: 680px) {
   .roomy { display: none }
   .sign { font-size: 0.68rem }
   .sign small { font-size: 0.62rem }

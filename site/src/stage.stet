@@ -12,6 +12,9 @@ import ./session
 
 // The rows of dice above it give the keyboard and screen readers all that it shows and does.
 pub view Stage() {
+  if session.current.turns.is_empty() and session.your_roll is some(roll) {
+    <p class="prompt"><span>"↑ Where will your {roll} go?"</span></p>
+  }
   <canvas
     id="stage"
     class.aiming={session.aim is not none}

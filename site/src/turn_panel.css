@@ -2,7 +2,7 @@ h2, p { margin: 0 }
 h2 { font-size: 1.3rem }
 
 .hand { display: grid; gap: 0.875rem; text-align: center }
-.roll { --die-size: 7rem; justify-self: center; margin-block: 0.75rem 0.25rem; filter: drop-shadow(0 0 1.5rem #f6f1e733) }
+.roll { --die-size: clamp(4.5rem, 100dvh - 37rem, 8rem); justify-self: center; filter: drop-shadow(0 0 1.5rem #f6f1e733) }
 
 .discards { --die-size: 1.6rem; display: grid; gap: 0.4rem }
 .discards div { display: flex; align-items: center; gap: 0.4rem }

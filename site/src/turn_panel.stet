@@ -47,7 +47,7 @@ view Outlook() {
 
   <ul class="outlook">
     <li>
-      "Your time, with {outlook.assumed_drop}s in the gaps "
+      "Your time if each gap is a {outlook.assumed_drop} "
       <b>{words.seconds(estimate.total_ms())}</b>
     </li>
     for section, surface in course key section {
