@@ -11,7 +11,7 @@ import ./turn_panel { TurnPanel }
 view Page() {
   <main class="game dark" on.keydown={keys.press(event)}>
     <TopBar/>
-    <section class="board" aria-label="The ramps">
+    <section id="board" class="board" aria-label="The ramps">
       <Slots/>
       <Stage/>
       if session.race is some(race) { <Graph shown={race}/> }

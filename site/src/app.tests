@@ -73,4 +73,12 @@ test "the page fits a phone, with the sections and the roll on one screen" {
   expect not tab.overflows_horizontally(css("html"))
   finish_game(tab, winning_moves)
   expect not tab.overflows_horizontally(css("html, .gain, .panel"))
+  tab.click("Retry these rolls")
+  wait(1s)
+  expect tab.bounding_box("Section 1").y >= 0.0
+}
+
+test "nothing that someone might do makes the page panic" {
+  set_time_limit(120s)
+  open_game().run_random_steps(60)
 }

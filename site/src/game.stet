@@ -43,6 +43,7 @@ pub fn Game.is_built(self) -> Bool { @yours.is_full() and @rivals.is_full() }
 pub fn Game.roll(self) -> Face? {
   // The dice never run out while a section is empty.
   claim never panics
+  claim (result is none) == @is_built()
 
   if @is_built() { none } else { @rolls[@turns.size] }
 }
@@ -52,6 +53,10 @@ pub fn Game.play(edit self, your_move: Move) -> Bool {
   claim result == (not old @is_built() and old @yours.allows(your_move))
   claim if not result { identical(self, old self) }
   claim if result and your_move is :place(section) { @yours.sections[section] == old @roll() }
+
+  // Nothing that's played changes the course or the rolls to come.
+  claim @course == old @course and @rolls == old @rolls
+  claim if result { @turns.size == old @turns.size + 1 }
 
   // A placed number never moves.
   claim @yours.keeps(old @yours) and @rivals.keeps(old @rivals)

@@ -42,6 +42,9 @@ pub fn finish() {
 pub fn watch_again() {
   @clock_ms = start_ms
   @is_playing = true
+
+  // On a phone, the board may have been scrolled away to reach the button.
+  Window.scroll_into_view("board")
 }
 
 pub fn pause_at(ms: Int) {

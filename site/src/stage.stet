@@ -6,7 +6,7 @@ import ./columns
 import ./painter { Extent, Painter }
 import ./playback
 import ./rails
-import ./scene { Scene, Track }
+import ./scene { Camera, Scene, Track }
 import ./scenery
 import ./session
 
@@ -22,10 +22,14 @@ pub view Stage() {
     on.mount={await keep_painted(element)}
     on.pointermove={session.point_at(columns.section_at(event.width, event.x))}
     on.pointerleave={session.point_at(none)}
-    on.click={
-      if columns.section_at(event.width, event.x) is some(section) { session.play(:place(section)) }
-    }
+    on.click={place_under(event)}
   ></canvas>
+}
+
+fn place_under(event: PointerEvent) {
+  // If a dialog's button is double-clicked, the second click lands here.
+  if event.click_count > 1 { return }
+  if columns.section_at(event.width, event.x) is some(section) { session.play(:place(section)) }
 }
 
 // This only paints a frame that differs from the last, so a still picture costs next to nothing.
@@ -75,7 +79,10 @@ fn paint(canvas: Painter, shown: Scene) {
   if shown.best is some(drops) { rails.paint_outline(canvas, camera, drops) }
   rails.paint(canvas, camera.far_lane(), shown.course, shown.rivals, colors.rival)
   rails.paint(canvas, camera, shown.course, shown.yours, colors.you)
+  paint_balls(canvas, camera, shown)
+}
 
+fn paint_balls(canvas: Painter, camera: Camera, shown: Scene) {
   far = Lane {
     camera: camera.far_lane(),
     track: shown.rivals,

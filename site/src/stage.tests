@@ -1,5 +1,5 @@
 import test_tabs { BrowserTab, TestColor, css, wait }
-import ./playing { amber, blue, finish_game, open_game, play, row, winning_moves }
+import ./playing { amber, blue, finish_game, losing_moves, open_game, play, row, winning_moves }
 
 with test_tabs
 
@@ -59,4 +59,27 @@ test "your winning ball is on the line while the rival's is still in the last se
 
   // The rival's ball is 131 ms into a section that takes 359 ms.
   expect color_at(tab, 7.355, 27.0 + 0.355 * 2.0, deepest: 29.0, lift: 30.0) == blue
+}
+
+test "a double click that closes a dialog doesn't place the roll" {
+  tab = open_game()
+  tab.click("How to play")
+  tab.double_click("Got it")
+  expect row(tab, "you") == "........"
+}
+
+test "the dotted line follows the fastest ramp, and only shows after the race" {
+  tab = open_game()
+  wait(1s)
+  expect not has_dotted_line(tab)
+  finish_game(tab, losing_moves)
+  expect has_dotted_line(tab)
+}
+
+// The fastest ramp drops from 19 m to 22 m in section 7.
+fn has_dotted_line(tab: BrowserTab) -> Bool {
+  shares = List.filled_by(10, i => 0.3 + F64(i) / 100.0)
+  shares
+    .map(share => color_at(tab, 6.0 + share, 19.0 + 3.0 * share, deepest: 29.0))
+    .any(color => color.r > 170 and color.g > 170 and color.b > 170)
 }
