@@ -11,8 +11,8 @@
   --card: light-dark(#fff, #171a36);
   --popover: light-dark(#fff, #171a36);
   --border: light-dark(#ddd, #30355f);
-  --secondary: light-dark(#fff, #2c3160);
-  --accent: light-dark(#fff, #2c3160);
+  --secondary: light-dark(#fff, #272b56);
+  --accent: light-dark(#fff, #272b56);
   --muted: light-dark(#fff, #1d2144);
   --muted-foreground: light-dark(#555, #a6acd1);
 

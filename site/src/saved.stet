@@ -29,7 +29,7 @@ live record_slot = storage.slot("record", Record {})
 
 pub live results = @record_slot.value
 
-pub fn keep(progress: Progress) { @game_slot.set(progress) }
+pub fn keep(take progress: Progress) { @game_slot.set(progress) }
 
 pub fn prefer(opponent: Rival) { @rival_slot.set(opponent) }
 

@@ -1,8 +1,9 @@
 // How the page puts its numbers and events into words.
 import ./game { Turn }
 import ./lead
-import ./physics { Crossing, Energy }
+import ./physics { Crossing, Energy, Run }
 import ./race { Race }
+import ./ramp { Section }
 import ./rival { Rival }
 
 pub fn seconds(ms: Int) -> Text { "{(F64(ms) / 1000.0).to_fixed(3)} s" }
@@ -46,12 +47,14 @@ pub fn story(opponent: Rival, finished: Race) -> Text {
   if finished.yours == finished.rivals { return "Identical ramps always tie." }
   section =
     lead.deciding_section(finished) else return "The ramps differ, but not by a millisecond."
-  (name, winner, loser) = if finished.outcome() == :won {
-    ("You", finished.yours, finished.rivals)
+  if finished.outcome() == :won {
+    winners_story("You", finished.yours, finished.rivals, section)
   } else {
-    (opponent.title, finished.rivals, finished.yours)
+    winners_story(opponent.title, finished.rivals, finished.yours, section)
   }
+}
 
+fn winners_story(name: Str, winner: Run, loser: Run, section: Section) -> Text {
   how = advantage(winner.crossings[section], loser.crossings[section])
   is_longer = winner.length_mm() - loser.length_mm() >= 100
   upset = if is_longer { " The longer track won." } else { "" }
