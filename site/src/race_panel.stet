@@ -33,10 +33,7 @@ pub view RacePanel(shown: Race) {
     <Hindsight your_ms={shown.yours.total_ms()}/>
     <Afterward/>
   } else {
-    // This appears near the button that may have just been double-clicked.
-    <button on.click={if event.click_count < 2 { playback.finish() }}>
-      "Skip to the finish"
-    </button>
+    <button on.click={playback.finish()}>"Skip to the finish"</button>
   }
 }
 

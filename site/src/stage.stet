@@ -27,8 +27,6 @@ pub view Stage() {
 }
 
 fn place_under(event: PointerEvent) {
-  // If a dialog's button is double-clicked, the second click lands here.
-  if event.click_count > 1 { return }
   if columns.section_at(event.width, event.x) is some(section) { session.play(:place(section)) }
 }
 
