@@ -3,7 +3,7 @@
 import ./deal { Rolls, roll_count }
 import ./physics { Course }
 import ./race { Race }
-import ./ramp { Face, Move, Ramp }
+import ./ramp { Face, Move, Ramp, section_count }
 import ./rival { Forecast, Rival }
 
 pub data Turn { roll: Face, your_move: Move, rivals_move: Move, forecasts: List<Forecast> }
@@ -34,6 +34,9 @@ pub type Game {
   claim every i in 0..@turns.size { @turns[i].roll == @rolls[i] }
 
 pub fn Game.new(course: Course, rolls: Rolls, opponent: Rival) -> Game {
+  claim result.course == course and result.rolls == rolls and result.rival == opponent
+  claim result.turns.is_empty()
+
   Game { course, rival: opponent, yours: Ramp(), rivals: Ramp(), turns: [], rolls }
 }
 
@@ -44,6 +47,7 @@ pub fn Game.roll(self) -> Face? {
   // The dice never run out while a section is empty.
   claim never panics
   claim (result is none) == @is_built()
+  claim if result is some(face) { face == @rolls[@turns.size] }
 
   if @is_built() { none } else { @rolls[@turns.size] }
 }
@@ -54,9 +58,23 @@ pub fn Game.play(edit self, your_move: Move) -> Bool {
   claim if not result { identical(self, old self) }
   claim if result and your_move is :place(section) { @yours.sections[section] == old @roll() }
 
-  // Nothing that's played changes the course or the rolls to come.
-  claim @course == old @course and @rolls == old @rolls
+  // Nothing that's played changes the course, the rival, the rolls to come or an earlier turn.
+  claim @course == old @course and @rival == old @rival and @rolls == old @rolls
   claim if result { @turns.size == old @turns.size + 1 }
+  claim every i in 0..old @turns.size { @turns[i] == (old @turns)[i] }
+
+  // Each ramp gets the move that the turn reports.
+  claim if result and @turns.last() is some(turn) {
+    turn.your_move == your_move
+      and @yours == (old @yours).after(turn.roll, your_move)
+      and @rivals == (old @rivals).after(turn.roll, turn.rivals_move)
+  }
+
+  // The rival forecasts this roll on its own ramp, and plays a move that no other forecast beats.
+  claim if result and @turns.last() is some(turn) {
+    turn.forecasts == @rival.forecasts(@course, old @rivals, turn.roll)
+      and rival.is_fastest(turn.rivals_move, turn.forecasts)
+  }
 
   // A placed number never moves.
   claim @yours.keeps(old @yours) and @rivals.keeps(old @rivals)
@@ -76,6 +94,23 @@ pub fn Game.play(edit self, your_move: Move) -> Bool {
 pub fn Game.race(self) -> Race? {
   claim (result is not none) == @is_built()
   claim if result is some(race) and @yours.sections == @rivals.sections { race.outcome() == :tied }
+
+  // Each ball runs this game's course, on its own player's ramp.
+  claim if result is some(race) and @yours.finished() is some(drops) {
+    race.yours == physics.run(@course, drops)
+  }
+
+  claim if result is some(race) and @rivals.finished() is some(drops) {
+    race.rivals == physics.run(@course, drops)
+  }
+
+  // So no ball meets a number that its player didn't put there.
+  claim if result is some(race) {
+    every i in 0..section_count {
+      @yours.sections[i] == some(race.yours.crossings[i].drop)
+        and @rivals.sections[i] == some(race.rivals.crossings[i].drop)
+    }
+  }
 
   Race(@course, try @yours.finished(), try @rivals.finished())
 }

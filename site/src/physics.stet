@@ -64,6 +64,7 @@ pub data Run { crossings: List<Crossing> }
 
 pub fn run(course: Course, drops: Drops) -> Run {
   claim result.crossings.size == section_count
+  claim every i in 0..section_count { result.crossings[i].drop == drops[i] }
   claim every i in 0..section_count {
     result.crossings[i] == cross(course[i], drops[i], energy_before(result.crossings, i))
   }

@@ -7,6 +7,9 @@ pub type Outcome = won | lost | tied
 pub data Race { yours: Run, rivals: Run }
 
 pub fn Race.new(course: Course, yours: Drops, rivals: Drops) -> Race {
+  // Each ball runs down its own player's ramp.
+  claim result.yours == physics.run(course, yours) and result.rivals == physics.run(course, rivals)
+
   // Identical ramps always tie.
   claim if yours == rivals { result.outcome() == :tied }
 

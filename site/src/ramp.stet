@@ -45,6 +45,10 @@ pub spec fn Ramp.count_of(self, face: Face) -> Int {
 }
 
 pub fn Ramp.allows(self, move: Move) -> Bool {
+  // Any empty section may be chosen, and both discards may be spent.
+  claim if move is :place(section) { result == (@sections[section] is none) }
+  claim if move is :discard { result == (@discards.size < 2) }
+
   match move {
     :place(section) => @sections[section] is none
     :discard => @discards.size < max_discards

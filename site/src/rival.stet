@@ -31,12 +31,17 @@ pub fn Rival.forecasts(self, course: Course, ramp: Ramp, roll: Face) -> List<For
 
 pub fn choose(forecasts: [Forecast]) -> Move {
   require not forecasts.is_empty()
-  claim any chosen in forecasts {
-    chosen.move == result and every other in forecasts { chosen.average_ms <= other.average_ms }
-  }
+  claim is_fastest(result, forecasts)
 
   best = forecasts.min_by(forecast => forecast.average_ms) else panic("there are no forecasts")
   best.move
+}
+
+// Whether this move has a forecast that no other beats.
+pub spec fn is_fastest(move: Move, forecasts: [Forecast]) -> Bool {
+  any chosen in forecasts {
+    chosen.move == move and every other in forecasts { chosen.average_ms <= other.average_ms }
+  }
 }
 
 // The seed is made from what's on the table, so the same position always gets the same move.
