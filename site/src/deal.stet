@@ -12,12 +12,16 @@ pub type GameNumber = Int where 1 <= it <= last_game_number
 pub type Rolls = List<Face> where it.size == roll_count
 
 pub fn rolls(number: GameNumber) -> Rolls {
+  claim never panics
+
   var dice = random.stream(number, 0)
   List.filled_by(roll_count, _ => dice.between(1, 6))
 }
 
 // A course has two rough sections, and one or two slow zones.
 pub fn course(number: GameNumber) -> Course {
+  claim never panics
+
   var rng = random.stream(number, 1)
   var surfaces: Course = List.filled(section_count, Surface.smooth)
 

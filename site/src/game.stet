@@ -54,6 +54,8 @@ pub fn Game.roll(self) -> Face? {
 
 // Plays your move and the rival's. Returns false if yours isn't allowed.
 pub fn Game.play(edit self, your_move: Move) -> Bool {
+  claim never panics
+  claim terminates
   claim result == (not old @is_built() and old @yours.allows(your_move))
   claim if not result { identical(self, old self) }
   claim if result and your_move is :place(section) { @yours.sections[section] == old @roll() }
@@ -92,6 +94,8 @@ pub fn Game.play(edit self, your_move: Move) -> Bool {
 
 // The race, once both ramps are full.
 pub fn Game.race(self) -> Race? {
+  claim never panics
+  claim terminates
   claim (result is not none) == @is_built()
   claim if result is some(race) and @yours.sections == @rivals.sections { race.outcome() == :tied }
 

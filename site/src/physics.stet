@@ -12,11 +12,24 @@ pub type Surface = smooth | rough | slow(SlowZone)
 // The surfaces of the sections, which are the same for both players.
 pub type Course = List<Surface> where it.size == section_count
 
+// The most energy that one section can add, which takes a six.
+pub const max_gain = 6000
+
 // A ball's energy is the height, in millimeters, that it would have to fall to reach its speed.
-pub type Energy = Int where it >= 0
+pub type Energy = Int where 0 <= it <= section_count * max_gain
+
+// A time within one section. It has a bonus's range, so no sum of them can overflow.
+type SectionMs = Int where 0 <= it <= 0xffff
+pub type RunMs = Int where -section_count * 0xffff <= it <= section_count * 0xffff
 
 // One ball's trip over one section. `bonus_ms` is what it earned there.
-pub data Crossing { drop: Face, entry: Energy, exit: Energy, rolling_ms: Int, bonus_ms: Int }
+pub data Crossing {
+  drop: Face,
+  entry: Energy,
+  exit: Energy,
+  rolling_ms: SectionMs,
+  bonus_ms: SectionMs,
+}
 
 pub fn Crossing.net_ms(self) -> Int { @rolling_ms - @bonus_ms }
 
@@ -34,6 +47,9 @@ pub fn SlowZone.rewards(self, energy: Energy) -> Bool {
 }
 
 pub fn cross(surface: Surface, drop: Face, entry: Energy) -> Crossing {
+  require entry <= (section_count - 1) * max_gain
+  claim never panics
+
   // No ball gets stuck, and none gains more energy than its drop gives it.
   claim 0 < result.exit <= entry + drop * 1000
 
@@ -60,10 +76,10 @@ pub fn cross(surface: Surface, drop: Face, entry: Energy) -> Crossing {
 }
 
 // One ball's trip from a standstill to the finish.
-pub data Run { crossings: List<Crossing> }
+pub data Run { crossings: List<Crossing> } where crossings.size == section_count
 
 pub fn run(course: Course, drops: Drops) -> Run {
-  claim result.crossings.size == section_count
+  claim never panics
   claim every i in 0..section_count { result.crossings[i].drop == drops[i] }
   claim every i in 0..section_count {
     result.crossings[i] == cross(course[i], drops[i], energy_before(result.crossings, i))

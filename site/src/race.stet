@@ -7,6 +7,8 @@ pub type Outcome = won | lost | tied
 pub data Race { yours: Run, rivals: Run }
 
 pub fn Race.new(course: Course, yours: Drops, rivals: Drops) -> Race {
+  claim never panics
+
   // Each ball runs down its own player's ramp.
   claim result.yours == physics.run(course, yours) and result.rivals == physics.run(course, rivals)
 
@@ -21,10 +23,13 @@ pub fn Race.lead_ms(self) -> Int { @rivals.total_ms() - @yours.total_ms() }
 
 // How much of that lead comes from one section.
 pub fn Race.gain_ms(self, section: Section) -> Int {
+  claim never panics
+
   @rivals.crossings[section].net_ms() - @yours.crossings[section].net_ms()
 }
 
 pub fn Race.outcome(self) -> Outcome {
+  claim never panics
   claim (result == :won) == (@yours.total_ms() < @rivals.total_ms())
   claim (result == :lost) == (@yours.total_ms() > @rivals.total_ms())
 

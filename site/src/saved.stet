@@ -14,6 +14,10 @@ pub data Progress { number: GameNumber, rival: Rival, moves: List<Move> = [] }
 pub Progress is Json
 
 pub fn Progress.replayed(self) -> Game {
+  // A save may have been edited by hand.
+  claim never panics
+  claim terminates
+
   var restored = Game(deal.course(@number), deal.rolls(@number), @rival)
   for move in @moves {
     if not restored.play(move) { break }
