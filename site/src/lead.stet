@@ -32,6 +32,20 @@ pub fn known_until(race: Race, clock_ms: F64) -> F64 {
 
 // Where the winner gained the most. A tie has no such section.
 pub fn deciding_section(race: Race) -> Section? {
+  claim never panics
+  claim (result is none) == (race.outcome() == :tied)
+
+  // The winner did gain time there, and gained no more anywhere else.
+  claim if result is some(section) and race.outcome() == :won {
+    race.gain_ms(section) > 0
+      and every other in 0..section_count { race.gain_ms(other) <= race.gain_ms(section) }
+  }
+
+  claim if result is some(section) and race.outcome() == :lost {
+    race.gain_ms(section) < 0
+      and every other in 0..section_count { race.gain_ms(other) >= race.gain_ms(section) }
+  }
+
   side = race.lead_ms().sign()
   if side == 0 { return none }
 

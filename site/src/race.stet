@@ -37,6 +37,11 @@ pub fn Race.outcome(self) -> Outcome {
   if lead > 0 { :won } else if lead < 0 { :lost } else { :tied }
 }
 
+// The graph accounts for every millisecond of the lead.
+pub proof fn gains_add_up(race: Race) {
+  claim range_list(0, section_count).sum(section => race.gain_ms(section)) == race.lead_ms()
+}
+
 // A ramp that wins in your lane would also win in the rival's.
 pub proof fn neither_lane_is_favored(course: Course, first: Drops, second: Drops) {
   claim (Race(course, first, second).outcome() == :won)
