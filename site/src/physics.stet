@@ -33,7 +33,12 @@ pub data Crossing {
 
 pub fn Crossing.net_ms(self) -> Int { @rolling_ms - @bonus_ms }
 
-pub fn speed_mm_per_s(energy: Energy) -> Int { (2 * gravity_mm_per_s2 * energy).isqrt() }
+pub fn speed_mm_per_s(energy: Energy) -> Int {
+  // A fall of h gives v² = 2gh, and this is rounded down.
+  claim result >= 0 and result * result <= 19_600 * energy < (result + 1) * (result + 1)
+
+  (2 * gravity_mm_per_s2 * energy).isqrt()
+}
 
 // This is rounded to the nearest millimeter.
 pub fn slope_length_mm(drop: Face) -> Int {
@@ -53,6 +58,9 @@ pub fn cross(surface: Surface, drop: Face, entry: Energy) -> Crossing {
   // No ball gets stuck, and none gains more energy than its drop gives it.
   claim 0 < result.exit <= entry + drop * 1000
 
+  // A rough section takes half of the ball's energy, and no other takes any.
+  claim result.exit == (entry + drop * 1000) / (if surface is :rough { 2 } else { 1 })
+
   // A bonus is only paid in a slow zone, to a ball that enters and leaves within the limit.
   claim if result.bonus_ms != 0 {
     surface is :slow(zone)
@@ -63,6 +71,12 @@ pub fn cross(surface: Surface, drop: Face, entry: Energy) -> Crossing {
   // A ball that's under the limit is always paid in full.
   claim if surface is :slow(zone) and speed_mm_per_s(result.exit) < zone.limit * 1000 {
     result.bonus_ms == zone.bonus_ms
+  }
+
+  // At the limit itself, the exact speed decides, and a ball that's just on it is paid.
+  claim if surface is :slow(zone) {
+    is_within = 19_600 * result.exit <= zone.limit * zone.limit * 1_000_000
+    result.bonus_ms == (if is_within { zone.bonus_ms } else { 0 })
   }
 
   gained = entry + drop * 1000
@@ -85,6 +99,10 @@ pub fn run(course: Course, drops: Drops) -> Run {
     result.crossings[i] == cross(course[i], drops[i], energy_before(result.crossings, i))
   }
 
+  // A ball starts from rest, and loses nothing at a corner.
+  claim result.crossings[0].entry == 0
+  claim every i in 1..section_count { result.crossings[i].entry == result.crossings[i - 1].exit }
+
   var crossings = List<Crossing>()
   for i, drop in drops {
     crossings.push(cross(course[i], drop, energy_before(crossings, i)))
@@ -97,7 +115,11 @@ fn energy_before(crossings: [Crossing], section: Int) -> Energy {
   if section == 0 { 0 } else { crossings[section - 1].exit }
 }
 
-pub fn Run.total_ms(self) -> Int { @crossings.sum(crossing => crossing.net_ms()) }
+pub fn Run.total_ms(self) -> Int {
+  claim result == @crossings.sum(crossing => crossing.rolling_ms) - @bonus_ms()
+
+  @crossings.sum(crossing => crossing.net_ms())
+}
 
 pub fn Run.bonus_ms(self) -> Int { @crossings.sum(crossing => crossing.bonus_ms) }
 

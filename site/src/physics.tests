@@ -36,3 +36,41 @@ test "a slow zone pays at exactly its limit, and not above it" {
   expect run(course, at_limit).total_ms() == run(smooth, at_limit).total_ms() - 250
   expect run(course, [6, 3, 2, 1, 1, 1, 1, 1]).bonus_ms() == 0
 }
+
+test "every section takes as long as the laws of motion say" (course: Course, drops: Drops) {
+  expect obeys_the_laws(course, drops)
+}
+
+test "the laws hold for a very slow ball, whose energy stops halving evenly" {
+  course: Course = [:rough, :smooth, :rough, :rough, :rough, :rough, :rough, :rough]
+  expect obeys_the_laws(course, List.filled(8, 1))
+}
+
+// This follows the ball's acceleration in floating point, and shares no code with `run`.
+fn obeys_the_laws(course: Course, drops: Drops) -> Bool {
+  var energy_mm = 0
+  for section, crossing in run(course, drops).crossings {
+    height = F64(drops[section])
+    length = (25.0 + height * height).sqrt()
+    speed = (2.0 * 9.8 * F64(energy_mm) / 1000.0).sqrt()
+
+    // Steady friction takes half of the energy, and an odd millimeter goes with it.
+    energy_mm += drops[section] * 1000
+    lost_mm = if course[section] is :rough { energy_mm.ceil_div(2) } else { 0 }
+    energy_mm -= lost_mm
+    acceleration = 9.8 * (height - F64(lost_mm) / 1000.0) / length
+
+    // Rounding moves a time by up to 0.5 ms, a length by 0.5 mm, and a speed by 1 mm/s.
+    seconds = F64(crossing.rolling_ms) / 1000.0
+    slack = 0.0005 + seconds * (0.0005 + 0.001 * seconds) / length
+    short = distance(speed, acceleration, seconds - slack)
+    long = distance(speed, acceleration, seconds + slack)
+    if not (short < length < long) { return false }
+  }
+
+  true
+}
+
+fn distance(speed: F64, acceleration: F64, seconds: F64) -> F64 {
+  speed * seconds + acceleration * seconds * seconds / 2.0
+}
