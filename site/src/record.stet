@@ -16,6 +16,28 @@ pub fn Record.against(self, opponent: Rival) -> Tally { @tallies.get(opponent.na
 
 // Only your first race with a game's rolls counts, since after that you know them.
 pub fn Record.add(edit self, number: GameNumber, opponent: Rival, outcome: Outcome) {
+  spec earlier = old @recent_games
+  spec is_first = not earlier.has(number)
+  claim if not is_first { identical(self, old self) }
+
+  // A first race adds one to its own column, and only against its own rival.
+  claim if is_first {
+    (before, after) = ((old self).against(opponent), @against(opponent))
+    after.won == before.won + Int(outcome == :won)
+      and after.lost == before.lost + Int(outcome == :lost)
+      and after.tied == before.tied + Int(outcome == :tied)
+  }
+
+  claim every other: Rival {
+    other == opponent or @against(other) == (old self).against(other)
+  }
+
+  // It remembers this game and the 199 before it, and never grows past that.
+  claim @recent_games.has(number)
+  claim if is_first and earlier.size <= 200 {
+    @recent_games == earlier[max(earlier.size - 199, 0)..] + [number]
+  }
+
   if @recent_games.has(number) { return }
   if @recent_games.size >= games_remembered { _ = @recent_games.remove(0) }
   @recent_games.push(number)

@@ -40,6 +40,17 @@ test "the record doesn't spoil a race, but leaving the race still counts it" {
   expect tab.texts(css(".record")) == ["Against Newton: 0 won, 0 lost"]
 }
 
+test "a game that's left before its race isn't counted, and still counts when it's raced" {
+  tab = open_game()
+  play(tab, "12")
+  tab.click("New game")
+  tab.click("Leave it")
+  expect tab.texts(css(".record")) == ["Against Bernoulli: 0 won, 0 lost"]
+  tab.visit("/?game=3&rival=bernoulli")
+  finish_game(tab, winning_moves)
+  expect tab.texts(css(".record")) == ["Against Bernoulli: 1 won, 0 lost"]
+}
+
 test "two tabs build their own ramps, and only the first to finish a game counts" {
   (first, second) = (open_game(), open_game())
   play(first, copied_moves)
