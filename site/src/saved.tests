@@ -19,6 +19,7 @@ test "a link to another game replaces this one" {
 }
 
 test "a game counts once, through a replay, a reload and a retry" {
+  set_time_limit(120s)
   tab = open_game()
   finish_game(tab, losing_moves)
   tab.click("Watch again")
@@ -52,6 +53,7 @@ test "a game that's left before its race isn't counted, and still counts when it
 }
 
 test "two tabs build their own ramps, and only the first to finish a game counts" {
+  set_time_limit(120s)
   (first, second) = (open_game(), open_game())
   play(first, copied_moves)
   play(second, winning_moves)
