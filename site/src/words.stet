@@ -1,9 +1,9 @@
 // How the page puts its numbers and events into words.
 import ./game { Turn }
 import ./lead
-import ./physics { Crossing, Energy, Run }
+import ./physics { Course, Crossing, Energy, Run }
 import ./race { Race }
-import ./ramp { Section }
+import ./ramp { Drops, Section }
 import ./rival { Rival }
 
 pub fn seconds(ms: Int) -> Text { "{(F64(ms) / 1000.0).to_fixed(3)} s" }
@@ -44,6 +44,8 @@ pub fn verdict(opponent: Rival, finished: Race) -> Text {
 
 // Says where the race was won, and how.
 pub fn story(opponent: Rival, finished: Race) -> Text {
+  claim never panics
+
   if finished.yours == finished.rivals { return "Identical ramps always tie." }
   section =
     lead.deciding_section(finished) else return "The ramps differ, but not by a millisecond."
@@ -52,6 +54,15 @@ pub fn story(opponent: Rival, finished: Race) -> Text {
   } else {
     winners_story(opponent.title, finished.rivals, finished.yours, section)
   }
+}
+
+// Ramps are called identical just when they are, and any other tie is said to be between two that
+// differ.
+pub proof fn ties_are_told_apart(opponent: Rival, course: Course, yours: Drops, rivals: Drops) {
+  spec finished = Race(course, yours, rivals)
+  claim (story(opponent, finished) == "Identical ramps always tie.") == (yours == rivals)
+  claim (story(opponent, finished) == "The ramps differ, but not by a millisecond.")
+    == (yours != rivals and finished.outcome() == :tied)
 }
 
 fn winners_story(name: Str, winner: Run, loser: Run, section: Section) -> Text {
