@@ -94,6 +94,7 @@ pub data Run { crossings: List<Crossing> } where crossings.size == section_count
 
 pub fn run(course: Course, drops: Drops) -> Run {
   claim never panics
+  claim terminates
   claim every i in 0..section_count { result.crossings[i].drop == drops[i] }
   claim every i in 0..section_count {
     result.crossings[i] == cross(course[i], drops[i], energy_before(result.crossings, i))
@@ -105,6 +106,8 @@ pub fn run(course: Course, drops: Drops) -> Run {
 
   var crossings = List<Crossing>()
   for i, drop in drops {
+    invariant crossings.size == i and energy_before(crossings, i) <= i * max_gain
+
     crossings.push(cross(course[i], drop, energy_before(crossings, i)))
   }
 
