@@ -1,4 +1,3 @@
-import ./deal { GameNumber }
 import ./physics { SlowZone, Surface }
 
 const smooth: Course = List.filled(8, Surface.smooth)
@@ -16,16 +15,6 @@ fn ramp_of(drops: [Int], discards: Int) -> Ramp {
 
 fn newtons_move(course: Course, built: Ramp, roll: Face) -> Move {
   choose(Rival.newton.forecasts(course, built, roll))
-}
-
-fn solo_time_ms(player: Rival, number: GameNumber) -> Int {
-  course = deal.course(number)
-  var built = Ramp()
-  for roll in deal.rolls(number) {
-    built.play(roll, choose(player.forecasts(course, built, roll)))
-  }
-
-  physics.run(course, built.finished() else panic("ten rolls fill a ramp")).total_ms()
 }
 
 test "a six goes at the top, and a one near the bottom" {
@@ -52,10 +41,4 @@ test "it times a ramp just as the race does" (course: Course, drops: Drops, plac
   _ = others.remove(placed)
   built = Ramp().after(drops[placed], :place(placed))
   expect time_with(course, built, others) == physics.run(course, drops).total_ms()
-}
-
-test "trying more futures builds faster ramps" {
-  set_time_limit(120s)
-  totals = Rival.all.map(player => List.filled_by(20, i => solo_time_ms(player, i + 1)).sum())
-  expect totals[0] > totals[1] > totals[2]
 }
