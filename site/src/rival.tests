@@ -42,3 +42,46 @@ test "it times a ramp just as the race does" (course: Course, drops: Drops, plac
   built = Ramp().after(drops[placed], :place(placed))
   expect time_with(course, built, others) == physics.run(course, drops).total_ms()
 }
+
+test "a move that fills the ramp is forecast at exactly its race time" (
+  course: Course,
+  drops: Drops,
+  gap: ramp.Section,
+  player: Rival,
+) {
+  built = ramp_of(List.filled_by(8, i => if i == gap { 0 } else { drops[i] }), each(0..=2))
+  expected = Forecast { move: :place(gap), average_ms: physics.run(course, drops).total_ms() }
+  expect player.forecasts(course, built, drops[gap]).has(expected)
+}
+
+test "a forecast is the average over its rival's futures, and every move faces the same ones" {
+  (player, future_count) = each((Rival.galileo, 1), (Rival.bernoulli, 6), (Rival.newton, 120))
+  built = ramp_of([0, 0, 4, 3, 3, 2, 1, 1], 2)
+
+  // With two gaps and no discards, a future is just the roll for the other gap.
+  var imagination = imagination_for(built, 5)
+  last_rolls = imagine(edit imagination, future_count)
+  first_ms = last_rolls.sum(roll => physics.run(smooth, [5, roll, 4, 3, 3, 2, 1, 1]).total_ms())
+  second_ms = last_rolls.sum(roll => physics.run(smooth, [roll, 5, 4, 3, 3, 2, 1, 1]).total_ms())
+  expect player.forecasts(smooth, built, 5) == [
+    Forecast { move: :place(0), average_ms: first_ms / future_count },
+    Forecast { move: :place(1), average_ms: second_ms / future_count },
+  ]
+}
+
+test "the die that it imagines is fair" {
+  var imagination = imagination_for(Ramp(), 1)
+  rolls = imagine(edit imagination, 6000)
+  for face in 1..=6 { expect 850 < rolls.count(roll => roll == face) < 1150 }
+}
+
+test "it keeps the best of a future's rolls for its last gap, and discards the others" (
+  course: Course,
+  drops: Drops,
+  gap: ramp.Section,
+  future: [Face; 3],
+) {
+  built = ramp_of(List.filled_by(8, i => if i == gap { 0 } else { drops[i] }), 0)
+  times = future.map(roll => physics.run(course, built.filled_with(roll)).total_ms())
+  expect times.min() == some(play_out(course, built, future))
+}
