@@ -1,6 +1,6 @@
 // What can be said about a ramp before it's full.
 import ./physics { Course, Run }
-import ./ramp { Face, Ramp, Section }
+import ./ramp { Drops, Face, Ramp, Section, section_count }
 
 // An empty section is drawn, and timed, as if it had this drop.
 pub const assumed_drop: Face = 3
@@ -21,6 +21,31 @@ pub fn bonus_chance(course: Course, built: Ramp, section: Section) -> Chance {
   if is_paid(course, built, section, 6) { return :certain }
   if is_paid(course, built, section, assumed_drop) { return :likely }
   if is_paid(course, built, section, 1) { :unlikely } else { :gone }
+}
+
+// However a ramp is finished, a bonus that was called yours is paid, and one that was called out of
+// reach isn't.
+pub proof fn promises_are_kept(course: Course, built: Ramp, drops: Drops, section: Section) {
+  require every i in 0..section_count {
+    built.sections[i] is none or built.sections[i] == some(drops[i])
+  }
+
+  spec bonus_ms = physics.run(course, drops).crossings[section].bonus_ms
+  claim if bonus_chance(course, built, section) == :certain { bonus_ms > 0 }
+  claim if bonus_chance(course, built, section) == :gone { bonus_ms == 0 }
+
+  steeper_gives_more_energy(course, drops, built.filled_with(6), section)
+  steeper_gives_more_energy(course, built.filled_with(1), drops, section)
+}
+
+proof fn steeper_gives_more_energy(course: Course, gentle: Drops, steep: Drops, section: Section) {
+  require every i in 0..section_count { gentle[i] <= steep[i] }
+  claim physics.run(course, gentle).crossings[section].exit
+    <= physics.run(course, steep).crossings[section].exit
+
+  if section > 0 {
+    steeper_gives_more_energy(course, gentle, steep, section - 1)
+  }
 }
 
 fn is_paid(course: Course, built: Ramp, section: Section, filler: Face) -> Bool {
