@@ -13,8 +13,4 @@ proof fn next_drop_is_unused(drops: Drops, start: [Face], unused: [Face]) {
   require start.size < section_count
   require begins_with(drops, start) and is_made_from(drops, start + unused)
   claim unused.has(drops[start.size])
-
-  next = drops[start.size]
-  prove drops == start + [next] + drops[start.size + 1..]
-  prove drops.count_of(next) > start.count_of(next)
 }
