@@ -1,11 +1,10 @@
 // The foot of the panel, which has your record and a link to this game.
 import browser
 import widgets/toasts
-import ./saved
 import ./session
 
 pub view Footer() {
-  tally = saved.results.against(session.current.rival)
+  tally = session.shown_record.against(session.current.rival)
 
   <footer>
     <span class="record">

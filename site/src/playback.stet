@@ -36,7 +36,6 @@ pub fn finish() {
   @clock_ms = @end_ms
   @is_playing = false
   @has_result = true
-  session.record_result()
 }
 
 pub fn watch_again() {

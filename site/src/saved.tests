@@ -41,6 +41,19 @@ test "the record doesn't spoil a race, but leaving the race still counts it" {
   expect tab.texts(css(".record")) == ["Against Newton: 0 won, 0 lost"]
 }
 
+test "closing the tab or following a link in a race doesn't let a second try count" {
+  set_time_limit(120s)
+  tab = open_game()
+  play(tab, losing_moves)
+  wait(3s)
+  expect tab.is_visible("Skip to the finish")
+  if each(true, false) { tab.close() } else { tab.visit("/?game=2") }
+
+  again = open_game()
+  finish_game(again, winning_moves)
+  expect again.texts(css(".record")) == ["Against Bernoulli: 0 won, 1 lost"]
+}
+
 test "a game that's left before its race isn't counted, and still counts when it's raced" {
   tab = open_game()
   play(tab, "12")

@@ -4,18 +4,27 @@ import ./deal
 import ./hindsight
 import ./playback
 import ./ramp { Drops, Move, Section }
+import ./record { Record }
 import ./rival { Rival }
 import ./saved { Progress }
 
 var opening = saved.opening_game()
 pub var current = @opening.replayed()
 var pointed_section: Section? = none
+var record_before_race: Record? = none
 
 pub live number = @opening.number
 live progress = Progress { ..@opening, moves: @current.turns.map(turn => turn.your_move) }
 
 pub live race = @current.race()
 pub live is_half_built = not @current.turns.is_empty() and not @current.yours.is_full()
+
+// A race is counted as it starts, so the record is held back until its result has been seen.
+pub live shown_record = if @record_before_race is some(earlier) and not playback.has_result {
+  earlier
+} else {
+  saved.results
+}
 
 pub live best_ramp: Drops? = if playback.has_result {
   hindsight.fastest_ramp(deal.course(@number), deal.rolls(@number))
@@ -45,7 +54,18 @@ pub fn point_at(section: Section?) { @pointed_section = section }
 
 pub fn play(move: Move) {
   if @your_roll is none { return }
-  if @current.play(move) { @pointed_section = none }
+  take_turn(move)
+}
+
+fn take_turn(move: Move) {
+  if not @current.play(move) { return }
+  @pointed_section = none
+
+  // Leaving a race that's under way doesn't get you out of its result, even if you close the tab.
+  if @current.race() is some(started) {
+    @record_before_race = saved.results
+    saved.add_result(@number, @current.rival, started.outcome())
+  }
 }
 
 // If you fill your ramp first, your spare discards take the rolls that the rival still needs.
@@ -54,7 +74,7 @@ task let_rival_finish {
 
   loop {
     await sleep(1s)
-    _ = @current.play(:discard)
+    take_turn(:discard)
   }
 }
 
@@ -72,14 +92,9 @@ pub fn start_new(opponent: Rival) {
 pub fn retry() { start(Progress { number: @number, rival: @current.rival }) }
 
 fn start(next: Progress) {
-  // Leaving a race that's under way doesn't get you out of its result.
-  record_result()
+  @record_before_race = none
   @opening = next
   @current = next.replayed()
   playback.reset()
   router.replace("/")
-}
-
-pub fn record_result() {
-  if @race is some(race) { saved.add_result(@number, @current.rival, race.outcome()) }
 }
