@@ -19,3 +19,22 @@ test "the die is fair" {
 
   expect tally.all(count => 900 < count < 1100)
 }
+
+// A save or a link has only the game's number, so a change to the deal would give it another game.
+test "each number deals the game that it always has" {
+  var fingerprint = 0
+  for number in 1..=last_game_number by 997 {
+    for roll in rolls(number) { fingerprint = fingerprint *% 31 +% roll }
+    for surface in course(number) {
+      mark = match surface {
+        :smooth => 0
+        :rough => 1
+        :slow(zone) => Int(zone.limit) * 1000 + zone.bonus_ms
+      }
+
+      fingerprint = fingerprint *% 31 +% mark
+    }
+  }
+
+  expect fingerprint == 655062517465778303
+}

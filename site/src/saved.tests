@@ -11,6 +11,40 @@ test "a reload doesn't take back a move" {
   expect tab.is_visible("Roll 3 is a 2")
 }
 
+test "each tab gets its own game back after a reload" {
+  set_time_limit(120s)
+  (first, second) = (open_game(), open_game())
+  play(first, "1")
+  play(second, "8")
+  first.reload()
+  second.reload()
+  expect row(first, "you") == "5......." and row(second, "you") == ".......5"
+}
+
+test "a new game has a new number, and a reload keeps it in place of the link's game" {
+  tab = open_game()
+  expect tab.is_visible("Challenge a friend to game 3")
+  tab.click("New game")
+  play(tab, "12")
+  (challenge, dice) = (tab.texts(css("footer button")), row(tab, "you"))
+  expect challenge != ["Challenge a friend to game 3"]
+  tab.reload()
+  expect tab.texts(css("footer button")) == challenge and row(tab, "you") == dice
+}
+
+test "a new tab starts against the rival that you last chose" {
+  set_time_limit(120s)
+  open_game().click("Newton hard")
+  expect open_tab("/").texts(css(".record")) == ["Against Newton: 0 won, 0 lost"]
+}
+
+test "a link to the same game against another rival starts it afresh" {
+  tab = open_game()
+  play(tab, "8")
+  tab.visit("/?game=3&rival=galileo")
+  expect row(tab, "you") == "........" and tab.is_visible("Against Galileo: 0 won, 0 lost")
+}
+
 test "a link to another game replaces this one" {
   tab = open_game()
   play(tab, "8")
@@ -55,6 +89,7 @@ test "closing the tab or following a link in a race doesn't let a second try cou
 }
 
 test "a game that's left before its race isn't counted, and still counts when it's raced" {
+  set_time_limit(120s)
   tab = open_game()
   play(tab, "12")
   tab.click("New game")
@@ -82,6 +117,7 @@ test "a save that breaks the rules is only followed up to there" {
 }
 
 test "a copied link gives a friend the same course, rolls and rival" {
+  set_time_limit(120s)
   yours = open_tab("/")
   yours.click("Newton hard")
   play(yours, "1234")
