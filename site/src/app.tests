@@ -40,6 +40,16 @@ test "the rival gets the rolls that it still needs after your ramp is full" {
   expect not row(tab, "rival").has('.')
 }
 
+test "the race still starts if the rival needs both of the last two rolls" {
+  tab = open_tab("/?game=6&rival=galileo")
+  tab.set_frame_rate(5)
+  play(tab, "12345678")
+  wait(1500ms)
+  expect tab.is_visible("Roll 10 is a 6")
+  wait(1s)
+  expect tab.is_visible("Skip to the finish") and row(tab, "you") == "56612115"
+}
+
 test "a link that makes no sense gives a new game" {
   tab = open_tab(each("/?game=0", "/?game=x&rival=y", "/?game=99999999999999999999"))
   expect tab.is_enabled("Section 1")

@@ -29,3 +29,11 @@ test "keys don't reach the game through a dialog" {
   tab.press("3")
   expect row(tab, "you") == "5.4....."
 }
+
+test "N starts a new game against the same rival" {
+  tab = open_game()
+  tab.press("1")
+  tab.press("n")
+  tab.click("Leave it")
+  expect row(tab, "you") == "........" and tab.is_visible("Against Bernoulli: 0 won, 0 lost")
+}

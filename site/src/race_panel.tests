@@ -9,6 +9,7 @@ test "the race runs by itself, and keeps its result back until the end" {
   expect tab.is_visible("Ready…")
   wait(3s)
   expect tab.texts(css("h2")) == ["They're off!"]
+  expect tab.texts(css(".clock small")) == ["47.7 m of track", "50.1 m of track"]
   wait(5s)
   expect tab.texts(css("h2")) == ["You win by 0.228 s"]
   expect tab.texts(css(".clock strong")) == ["4.284 s", "4.512 s"]

@@ -72,7 +72,11 @@ test "the dotted line follows the fastest ramp, and only shows after the race" {
   tab = open_game()
   wait(1s)
   expect not has_dotted_line(tab)
-  finish_game(tab, losing_moves)
+  play(tab, losing_moves)
+  wait(2s)
+  expect not has_dotted_line(tab)
+  tab.click("Skip to the finish")
+  wait(1s)
   expect has_dotted_line(tab)
 }
 
