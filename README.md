@@ -4,10 +4,11 @@ A dice game on a canvas. You and a rival each build a ramp of eight sections fro
 
 It's written in Stet, whose pages are experimental. It has only been tried in Chromium.
 
-    stet run --watch    # serves it on port 8080, with Node 22.15 or later
-    stet test           # runs the tests, which need Chromium
-    stet prove          # proves the claims
-    stet release        # writes site/dist, to be served at the top of a site
+    stet run --watch     # serves it on port 8080, with Node 22.15 or later
+    stet test            # runs the tests, which need Chromium
+    stet test --scripts  # also compares the rivals over 2000 games
+    stet prove           # proves the claims
+    stet release         # writes site/dist, to be served at the top of a site
 
 ## How to play
 
@@ -25,31 +26,38 @@ After the race you can scrub through it, see the fastest ramp that the rolls all
 - The second player is always the computer.
 - A player who fills their ramp first still gets the remaining rolls, and their spare discards take them.
 - The ramps end at the same finish line, but may end at different depths. The picture scales its heights to fit, and plays the race at three quarters speed.
-- A ball moves as a point under gravity, and loses nothing at a corner. Each section is timed to the millisecond, and equal totals tie.
-- Each tab keeps its game through a reload. Your record counts only the first race with a game's rolls, and remembers 200 games for that. A game that's left before its race isn't counted.
+- A ball moves as a point under gravity, and loses nothing at a corner. Its energy is a height in whole millimeters, and halving rounds it down. Each section is timed to the millisecond, and equal totals tie.
+- Each tab keeps its game through a reload. Your record counts only the first race with a game's rolls, and remembers 200 games for that. A game that's left before its race isn't counted, but a race counts as soon as it starts.
 
 ## The rules that it keeps
 
-These are **proved** for every course, every sequence of rolls and every way of playing. The proofs are about calls that return, so that a turn or a race never panics is only tested.
+These are **proved** for every course, every sequence of rolls and every way of playing. Each proof stops at the value that a function returns, and none covers what the page draws from it.
 
 | Rule | Claims in site/src |
 |-|-|
 | Both players receive exactly the same rolls. After each turn, each one's placed and discarded numbers are just those that have been rolled. | game.stet |
 | A placed number never moves. A roll goes into the section that you chose, and a move that's refused changes nothing. | game.stet, ramp.stet |
-| Nobody discards more than two rolls, is left without a move, or runs out of rolls. | game.stet, ramp.stet |
+| Until the race, any empty section may be chosen, and both discards may be spent. Nobody discards more than two rolls, is left without a move, or runs out of rolls. | game.stet, ramp.stet |
+| Each ball runs down its own player's ramp, on the same course. | game.stet, race.stet |
 | Identical ramps always tie. The lower time wins, and neither lane is favored. | game.stet, race.stet |
 | The rival doesn't see the real rolls: its move is the same whatever the rolls to come are, and whatever you've played. | game.stet |
-| The rival has a forecast for every legal move, and the choice among forecasts is the fastest. Working them out from the futures is only tested. | rival.stet |
-| A ball leaves each section still moving, with no more energy than its drop could add. It's paid a slow zone's bonus if it's under the limit, and never if it's over, to the millimeter a second. | physics.stet |
+| The rival has a forecast for every legal move, and plays one that no other forecast beats. Working them out from the futures is only tested. | game.stet, rival.stet |
+| A ball starts from rest, gains just its drop's energy, loses half in a rough section and none elsewhere, and never stops. It's paid a slow zone's bonus if it stays within the limit, and never otherwise. Its time is its sections' times less its bonuses. How long a section takes is only tested. | physics.stet |
+| A bonus that's called yours is paid, and one that's out of reach isn't, however the ramp is finished. | outlook.stet |
+| The sections' gains add up to the lead. The section that's picked as deciding is one where the winner gained the most. Putting that into words is only tested. | race.stet, lead.stet |
+| A race is explained with "Identical ramps always tie" just when the ramps are identical. | words.stet |
+| The ramp in hindsight is made from the ten rolls, and no ramp that's made from them is faster. | hindsight.stet |
+| The record adds a result once, to the right column against the right rival, unless that game is among the last 200 that it counted. When the page adds a result is only tested. | record.stet |
+| Dealing a game never panics. Playing a turn, working out a race and replaying any saved list of moves always end, and never panic. So does the search in hindsight, given a stack that holds its nine calls. Running out of memory isn't covered. | deal.stet, game.stet, race.stet, saved.stet, hindsight.stet |
 
 These are **only tested**:
 
-- The times agree with the textbook's for a straight slope, and with a separate calculation for a few other ramps.
-- The die is fair, and each bonus can be either won or missed.
-- The rival makes sensible moves, and does better with more futures.
-- The ramp that's shown in hindsight is the fastest.
-- A ball is drawn crossing the line at exactly its time.
-- All that the page shows and does: the dice, the figures, the pixels of both canvases, the keys, the links, saving, and the fit on a phone.
+- Each section's time agrees with the laws of motion on generated courses and ramps, and a straight slope's with the textbook.
+- The die is fair, each bonus can be either won or missed, and a game's number deals what it always has.
+- A forecast is the average over the rival's futures, which are fair and the same for every move. The rival makes sensible moves.
+- More futures build faster ramps on average, though not in every game. Over games 1 to 2000, each rival has to beat the one below by three standard errors (test/rivals.sh). Bernoulli gains 49.9 ± 5.6 ms on Galileo, and Newton 26.5 ± 4.1 ms on Bernoulli.
+- A ball is drawn crossing the line at exactly its time, and the graph's curve ends at the lead.
+- All that the page shows and does: the dice, the figures, the pixels of both canvases, the keys, the links, saving, the fit on a phone, and that its views and handlers don't panic.
 
 A test plays a game with the sound on, but nothing checks how it sounds.
 
