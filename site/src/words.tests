@@ -16,6 +16,12 @@ test "a track that's no longer than the other isn't called so" {
   expect story(:newton, finished) == "Newton gained the most in section 1, with a 6 against a 1."
 }
 
+test "a gain that came from the drop isn't put down to arriving a little faster" {
+  // Section 8 gains 169 ms, and the faster arrival is worth only 27 ms of that.
+  finished = Race(deal.course(52), [5, 4, 1, 3, 3, 4, 2, 6], [6, 4, 5, 4, 3, 3, 2, 1])
+  expect story(:newton, finished) == "Newton gained the most in section 8, with a 1 against a 6."
+}
+
 test "a tie between different ramps doesn't call them identical" {
   // Both take 3.754 s.
   finished = Race(smooth, [6, 5, 4, 3, 3, 1, 2, 1], [6, 5, 4, 3, 3, 2, 2, 1])
