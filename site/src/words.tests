@@ -22,6 +22,45 @@ test "a gain that came from the drop isn't put down to arriving a little faster"
   expect story(:newton, finished) == "Newton gained the most in section 8, with a 1 against a 6."
 }
 
+test "no cause was worth more than the one that the story names" (
+  number: GameNumber,
+  yours: Drops,
+  rivals: Drops,
+) {
+  course = deal.course(number)
+  finished = Race(course, yours, rivals)
+  section = lead.deciding_section(finished) else return
+  (winner, loser) = if finished.outcome() == :won { (yours, rivals) } else { (rivals, yours) }
+  with_both = spliced(course, section, winner, winner)
+  with_speed = spliced(course, section, winner, loser)
+  with_drop = spliced(course, section, loser, winner)
+  with_neither = spliced(course, section, loser, loser)
+
+  // What the speed is worth depends on whose drop it meets, and the other way round.
+  worths: List<(Text, List<Int>)> = [
+    ("by earning its bonus", [with_both.bonus_ms - with_neither.bonus_ms]),
+    ("by arriving faster", [saved_ms(with_neither, with_speed), saved_ms(with_drop, with_both)]),
+    (
+      "with a {winner[section]} against a {loser[section]}",
+      [saved_ms(with_neither, with_drop), saved_ms(with_speed, with_both)],
+    ),
+  ]
+
+  told = story(:newton, finished)
+  named = worths.filter(((cause, _)) => told.contains("section {section + 1}, {cause}."))
+  expect named.size == 1
+  for (_, others) in worths {
+    expect others.any(other_ms => named[0].1.any(named_ms => named_ms >= other_ms))
+  }
+}
+
+// How a ball crosses a section of `onward`, if it gets there down `approach`.
+fn spliced(course: Course, section: Section, approach: Drops, onward: Drops) -> Crossing {
+  physics.run(course, approach[..section] + onward[section..]).crossings[section]
+}
+
+fn saved_ms(before: Crossing, after: Crossing) -> Int { before.rolling_ms - after.rolling_ms }
+
 test "a tie between different ramps doesn't call them identical" {
   // Both take 3.754 s.
   finished = Race(smooth, [6, 5, 4, 3, 3, 1, 2, 1], [6, 5, 4, 3, 3, 2, 2, 1])
