@@ -17,6 +17,7 @@ pub const max_gain = 6000
 
 // A ball's energy is the height, in millimeters, that it would have to fall to reach its speed.
 pub type Energy = Int where 0 <= it <= section_count * max_gain
+type EntryEnergy = Int where 0 <= it <= (section_count - 1) * max_gain
 
 // A time within one section. It has a bonus's range, so no sum of them can overflow.
 type SectionMs = Int where 0 <= it <= 0xffff
@@ -25,7 +26,7 @@ pub type RunMs = Int where -section_count * 0xffff <= it <= section_count * 0xff
 // One ball's trip over one section. `bonus_ms` is what it earned there.
 pub data Crossing {
   drop: Face,
-  entry: Energy,
+  entry: EntryEnergy,
   exit: Energy,
   rolling_ms: SectionMs,
   bonus_ms: SectionMs,

@@ -4,10 +4,11 @@ import ./ramp { Drops, Section, section_count }
 
 pub type Outcome = won | lost | tied
 
-pub data Race { yours: Run, rivals: Run }
+pub data Race { course: Course, yours: Run, rivals: Run }
 
 pub fn Race.new(course: Course, yours: Drops, rivals: Drops) -> Race {
   claim never panics
+  claim result.course == course
 
   // Each ball runs down its own player's ramp.
   claim result.yours == physics.run(course, yours) and result.rivals == physics.run(course, rivals)
@@ -15,7 +16,7 @@ pub fn Race.new(course: Course, yours: Drops, rivals: Drops) -> Race {
   // Identical ramps always tie.
   claim if yours == rivals { result.outcome() == :tied }
 
-  Race { yours: physics.run(course, yours), rivals: physics.run(course, rivals) }
+  Race { course, yours: physics.run(course, yours), rivals: physics.run(course, rivals) }
 }
 
 // How much sooner your ball finishes. It's negative if the rival's is first.

@@ -1,7 +1,7 @@
 // How the page puts its numbers and events into words.
 import ./game { Turn }
 import ./lead
-import ./physics { Course, Crossing, Energy, Run }
+import ./physics { Course, Crossing, Energy, Run, Surface }
 import ./race { Race }
 import ./ramp { Drops, Section }
 import ./rival { Rival }
@@ -50,9 +50,9 @@ pub fn story(opponent: Rival, finished: Race) -> Text {
   section =
     lead.deciding_section(finished) else return "The ramps differ, but not by a millisecond."
   if finished.outcome() == :won {
-    winners_story("You", finished.yours, finished.rivals, section)
+    winners_story("You", finished.course, finished.yours, finished.rivals, section)
   } else {
-    winners_story(opponent.title, finished.rivals, finished.yours, section)
+    winners_story(opponent.title, finished.course, finished.rivals, finished.yours, section)
   }
 }
 
@@ -65,15 +65,21 @@ pub proof fn ties_are_told_apart(opponent: Rival, course: Course, yours: Drops, 
     == (yours != rivals and finished.outcome() == :tied)
 }
 
-fn winners_story(name: Str, winner: Run, loser: Run, section: Section) -> Text {
-  how = advantage(winner.crossings[section], loser.crossings[section])
+fn winners_story(name: Str, course: Course, winner: Run, loser: Run, section: Section) -> Text {
+  how = advantage(course[section], winner.crossings[section], loser.crossings[section])
   is_longer = winner.length_mm() - loser.length_mm() >= 100
   upset = if is_longer { " The longer track won." } else { "" }
   "{name} gained the most in section {section + 1}, {how}.{upset}"
 }
 
-fn advantage(winner: Crossing, loser: Crossing) -> Text {
-  if winner.bonus_ms > loser.bonus_ms { return "by earning its bonus" }
-  if winner.entry > loser.entry { return "by arriving faster" }
+// Splits a section's gain among its three causes, and names the largest.
+fn advantage(surface: Surface, winner: Crossing, loser: Crossing) -> Text {
+  at_winners_speed = physics.cross(surface, loser.drop, winner.entry)
+  from_bonus_ms = winner.bonus_ms - loser.bonus_ms
+  from_speed_ms = loser.rolling_ms - at_winners_speed.rolling_ms
+  from_drop_ms = at_winners_speed.rolling_ms - winner.rolling_ms
+
+  if from_bonus_ms >= max(from_speed_ms, from_drop_ms) { return "by earning its bonus" }
+  if from_speed_ms >= from_drop_ms { return "by arriving faster" }
   "with a {winner.drop} against a {loser.drop}"
 }
