@@ -22,6 +22,16 @@ test "a half-built ramp is only left if you say so" {
   expect row(tab, "you") == "........"
 }
 
+test "a full ramp that's waiting for the rival's is only left if you say so" {
+  tab = open_game()
+  play(tab, "12345678")
+  tab.click("New game")
+  expect tab.is_visible("Leave it")
+  tab.press("escape")
+  wait(2s)
+  expect row(tab, "you") == "54243325" and tab.is_visible("Skip to the finish")
+}
+
 test "a game plays through with the sound on" {
   tab = open_game()
   tab.click("Sound")
