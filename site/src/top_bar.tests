@@ -1,4 +1,4 @@
-import test_tabs { css, wait }
+import test_tabs { BrowserTab, css, open_tab, wait }
 import ./playing { open_game, play, row, winning_moves }
 
 with test_tabs
@@ -30,6 +30,37 @@ test "a full ramp that's waiting for the rival's is only left if you say so" {
   tab.press("escape")
   wait(2s)
   expect row(tab, "you") == "54243325" and tab.is_visible("Skip to the finish")
+}
+
+type WayOut = new_game_button | new_game_key | another_rival
+
+fn try_to_leave(tab: BrowserTab, way: WayOut) {
+  match way {
+    :new_game_button => tab.click("New game")
+    :new_game_key => tab.press("n")
+    :another_rival => tab.click("Newton hard")
+  }
+}
+
+fn position(tab: BrowserTab) -> List<Text> {
+  tab.texts(css(".hand h2, footer")) + [row(tab, "you"), row(tab, "rival")]
+}
+
+test "from its first move until its race, a game stays as it is unless you agree to leave it" {
+  set_time_limit(120s)
+  way = each(WayOut.all)
+
+  // Galileo needs all ten rolls in this game, so your full ramp waits for two of them.
+  tab = open_tab("/?game=6&rival=galileo")
+  tab.set_frame_rate(5)
+  for turn in 1..=9 {
+    if turn <= 8 { tab.press("{turn}") } else { wait(1500ms) }
+    before = position(tab)
+    expect before[0].starts_with("Roll {turn + 1} is")
+    try_to_leave(tab, way)
+    tab.press("escape")
+    expect position(tab) == before
+  }
 }
 
 test "a game plays through with the sound on" {
