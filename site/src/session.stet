@@ -17,7 +17,7 @@ pub live number = @opening.number
 live progress = Progress { ..@opening, moves: @current.turns.map(turn => turn.your_move) }
 
 pub live race = @current.race()
-pub live is_half_built = not @current.turns.is_empty() and not @current.yours.is_full()
+pub live is_unfinished = not @current.turns.is_empty() and not @current.is_built()
 
 // A race is counted as it starts, so the record is held back until its result has been seen.
 pub live shown_record = if @record_before_race is some(earlier) and not playback.has_result {

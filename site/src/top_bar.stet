@@ -44,11 +44,11 @@ pub view TopBar() {
 pub action ask_for_new_game(opponent: Rival) {
   skip if running
 
-  if session.is_half_built {
+  if session.is_unfinished {
     is_sure = await dialog.confirm(
-      "Leave this ramp unfinished?",
+      "Leave this game unfinished?",
       accept: "Leave it",
-      decline: "Keep building",
+      decline: "Keep playing",
     )
     if not is_sure { return }
   }

@@ -15,7 +15,7 @@ test "a half-built ramp is only left if you say so" {
   button = each("New game", "Newton hard")
   play(tab, "12")
   tab.click(button)
-  tab.click("Keep building")
+  tab.click("Keep playing")
   expect row(tab, "you") == "54......"
   tab.click(button)
   tab.click("Leave it")
