@@ -52,6 +52,24 @@ test "a link to another game replaces this one" {
   expect row(tab, "you") == "........" and tab.is_visible("Roll 1 is a 1")
 }
 
+test "following a link and going back doesn't take back a move" {
+  tab = open_game()
+  play(tab, "87")
+  tab.visit("/?game=2&rival=newton")
+  tab.back()
+  expect row(tab, "you") == "......45"
+}
+
+test "a game from a link that names no rival outlasts another tab's choice of one" {
+  set_time_limit(120s)
+  tab = open_tab("/?game=3")
+  play(tab, "8")
+  open_tab("/").click("Newton hard")
+  tab.reload()
+  play(tab, "7")
+  expect row(tab, "you") == "......45" and tab.is_visible("Against Galileo: 0 won, 0 lost")
+}
+
 test "a game counts once, through a replay, a reload and a retry" {
   set_time_limit(120s)
   tab = open_game()
