@@ -32,13 +32,15 @@ test "a full ramp that's waiting for the rival's is only left if you say so" {
   expect row(tab, "you") == "54243325" and tab.is_visible("Skip to the finish")
 }
 
-type WayOut = new_game_button | new_game_key | another_rival
+type WayOut = new_game_button | new_game_key | another_rival | link_to_game | link_to_rival
 
 fn try_to_leave(tab: BrowserTab, way: WayOut) {
   match way {
     :new_game_button => tab.click("New game")
     :new_game_key => tab.press("n")
     :another_rival => tab.click("Newton hard")
+    :link_to_game => tab.visit("/?game=2&rival=galileo")
+    :link_to_rival => tab.visit("/?game=6&rival=newton")
   }
 }
 
