@@ -8,6 +8,7 @@ import ./race { Outcome }
 import ./ramp { Move }
 import ./record { Record }
 import ./rival { Rival }
+import ./session
 
 // A game is saved as your moves, and is restored by playing them, so no save can break a rule.
 pub data Progress { number: GameNumber, rival: Rival, moves: List<Move> = [] }
@@ -26,8 +27,15 @@ pub fn Progress.replayed(self) -> Game {
   restored
 }
 
-// Each tab has its own game, and they all share the rest.
-live game_slot = storage.slot<Progress?>("game", none, area: :tab)
+// Each tab has its own game. Back can revive an earlier page of the tab, which has to catch up.
+live game_slot = storage.slot<Progress?>(
+  "game",
+  none,
+  area: :tab,
+  on.outside_change: session.start(opening_game()),
+)
+
+// All the tabs share these.
 live rival_slot = storage.slot("rival", Rival.galileo)
 live record_slot = storage.slot("record", Record {})
 
@@ -45,15 +53,14 @@ pub fn random_game(opponent: Rival) -> Progress {
   Progress { number: 1 + Random.below(deal.last_game_number), rival: opponent }
 }
 
-// This tab's game carries on, unless the address names another.
+// This tab's game carries on. If the address names another, the top bar sees to leaving this one.
 pub fn opening_game() -> Progress {
-  linked = linked_game() else return @game_slot.value else random_game(@rival_slot.value)
-  kept = @game_slot.value else return linked
-  if kept.number == linked.number and kept.rival == linked.rival { kept } else { linked }
+  @game_slot.value else linked_game() else random_game(@rival_slot.value)
 }
 
-fn linked_game() -> Progress? {
+pub fn linked_game() -> Progress? {
   digits = try router.query("game")
   number = try GameNumber.of(try digits.to_int())
-  Progress { number, rival: Rival.from_name(router.query("rival") else "") else @rival_slot.value }
+  named_rival = Rival.from_name(router.query("rival") else "")
+  Progress { number, rival: named_rival else @game_slot.value?.rival else @rival_slot.value }
 }

@@ -42,14 +42,36 @@ test "a link to the same game against another rival starts it afresh" {
   tab = open_game()
   play(tab, "8")
   tab.visit("/?game=3&rival=galileo")
+  tab.click("Leave it")
   expect row(tab, "you") == "........" and tab.is_visible("Against Galileo: 0 won, 0 lost")
 }
 
-test "a link to another game replaces this one" {
+test "a link to another game replaces this one, if you say so" {
   tab = open_game()
   play(tab, "8")
   tab.visit("/?game=2&rival=newton")
+  expect tab.is_visible("The link is to game 2, against Newton.")
+  tab.click("Leave it")
   expect row(tab, "you") == "........" and tab.is_visible("Roll 1 is a 1")
+}
+
+test "a link that you turned down doesn't ask again" {
+  tab = open_game()
+  play(tab, "8")
+  tab.visit("/?game=2&rival=newton")
+  tab.click("Keep playing")
+  tab.reload()
+  expect not tab.is_visible("Keep playing") and row(tab, "you") == ".......5"
+}
+
+test "a link doesn't ask before the first move, or once the race has started" {
+  set_time_limit(120s)
+  tab = open_game()
+  play(tab, each("", winning_moves))
+  tab.visit("/?game=2&rival=newton")
+  play(tab, "8")
+  tab.reload()
+  expect row(tab, "you") == ".......1" and tab.is_visible("Against Newton: 0 won, 0 lost")
 }
 
 test "following a link and going back doesn't take back a move" {

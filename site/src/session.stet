@@ -91,7 +91,7 @@ pub fn start_new(opponent: Rival) {
 
 pub fn retry() { start(Progress { number: @number, rival: @current.rival }) }
 
-fn start(next: Progress) {
+pub fn start(next: Progress) {
   @record_before_race = none
   @opening = next
   @current = next.replayed()

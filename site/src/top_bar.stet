@@ -1,9 +1,11 @@
 import icons { Icon }
+import router
 import widgets/dialog
 import widgets/tooltips
 import ./bells
 import ./help { Help }
 import ./rival { Rival }
+import ./saved
 import ./session
 
 pub view TopBar() {
@@ -44,14 +46,27 @@ pub view TopBar() {
 pub action ask_for_new_game(opponent: Rival) {
   skip if running
 
-  if session.is_unfinished {
-    is_sure = await dialog.confirm(
-      "Leave this game unfinished?",
-      accept: "Leave it",
-      decline: "Keep playing",
-    )
-    if not is_sure { return }
-  }
+  if await may_leave() { session.start_new(opponent) }
+}
 
-  session.start_new(opponent)
+task follow_link {
+  linked = saved.linked_game() else return
+  if linked.number == session.number and linked.rival == session.current.rival { return }
+
+  if await may_leave(detail: "The link is to game {linked.number}, against {linked.rival.title}.") {
+    session.start(linked)
+  } else {
+    // Otherwise a reload would ask again.
+    router.replace("/")
+  }
+}
+
+fn may_leave(detail: Text = "") -> Bool {
+  if not session.is_unfinished { return true }
+  await dialog.confirm(
+    "Leave this game unfinished?",
+    detail: detail,
+    accept: "Leave it",
+    decline: "Keep playing",
+  )
 }
