@@ -115,6 +115,13 @@ test "the record doesn't spoil a race, but leaving the race still counts it" {
   expect tab.texts(css(".record")) == ["Against Newton: 0 won, 0 lost"]
 }
 
+test "the record doesn't spoil a race that's reloaded" {
+  tab = open_game()
+  play(tab, winning_moves)
+  tab.reload()
+  expect tab.texts(css("h2, .record")) == ["Ready…", "Against Bernoulli: 0 won, 0 lost"]
+}
+
 test "closing the tab or following a link in a race doesn't let a second try count" {
   set_time_limit(120s)
   tab = open_game()
