@@ -122,6 +122,41 @@ test "the record doesn't spoil a race that's reloaded" {
   expect tab.texts(css("h2, .record")) == ["Ready…", "Against Bernoulli: 0 won, 0 lost"]
 }
 
+type Interruption = pause | reload | own_link | hidden_tab
+
+test "whatever interrupts a race, the record changes just when its result is shown" {
+  set_time_limit(120s)
+  tab = open_game()
+  var earlier = Record {}
+  earlier.add(1, :bernoulli, :lost)
+  tab.store(:local, "record", json.encode(earlier))
+  (moves, counted) = each((winning_moves, "1 won, 1 lost"), (losing_moves, "0 won, 2 lost"))
+  play(tab, moves)
+  wait(1500ms)
+
+  // Going round twice puts each one both before and after each of the others.
+  for interruption in Interruption.all[..] + Interruption.all {
+    match interruption {
+      :pause => wait(400ms)
+      :reload => tab.reload()
+      :own_link => tab.visit("/?game=3")
+      :hidden_tab => {
+        tab.hide()
+        wait(1m)
+        tab.show()
+      }
+    }
+
+    expect tab.is_visible("Skip to the finish")
+    expect tab.texts(css(".record")) == ["Against Bernoulli: 0 won, 1 lost"]
+  }
+
+  tab.click("Skip to the finish")
+  expect tab.texts(css(".record")) == ["Against Bernoulli: {counted}"]
+  tab.reload()
+  expect tab.texts(css(".record")) == ["Against Bernoulli: {counted}"]
+}
+
 test "closing the tab or following a link in a race doesn't let a second try count" {
   set_time_limit(120s)
   tab = open_game()
