@@ -4,7 +4,7 @@ import widgets/toasts
 import ./session
 
 pub view Footer() {
-  tally = session.shown_record.against(session.current.rival)
+  tally = session.shown_tally
 
   <footer>
     <span class="record">

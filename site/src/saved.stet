@@ -6,12 +6,20 @@ import ./deal { GameNumber }
 import ./game { Game }
 import ./race { Outcome }
 import ./ramp { Move }
-import ./record { Record }
+import ./record { Record, Tally }
 import ./rival { Rival }
 import ./session
 
 // A game is saved as your moves, and is restored by playing them, so no save can break a rule.
-pub data Progress { number: GameNumber, rival: Rival, moves: List<Move> = [] }
+pub data Progress {
+  number: GameNumber,
+  rival: Rival,
+  moves: List<Move> = [],
+
+  // Your record from before this game, while its race is counted but its result hasn't been seen.
+  held_tally: Tally? = none,
+}
+
 pub Progress is Json
 
 pub fn Progress.replayed(self) -> Game {

@@ -4,27 +4,24 @@ import ./deal
 import ./hindsight
 import ./playback
 import ./ramp { Drops, Move, Section }
-import ./record { Record }
+import ./record { Tally }
 import ./rival { Rival }
 import ./saved { Progress }
 
 var opening = saved.opening_game()
 pub var current = @opening.replayed()
 var pointed_section: Section? = none
-var record_before_race: Record? = none
+var tally_before_race = @opening.held_tally
 
 pub live number = @opening.number
-live progress = Progress { ..@opening, moves: @current.turns.map(turn => turn.your_move) }
+live progress = Progress { ..@opening, moves: @current.turns.map(turn => turn.your_move), held_tally: @held_tally }
 
 pub live race = @current.race()
 pub live is_unfinished = not @current.turns.is_empty() and not @current.is_built()
 
 // A race is counted as it starts, so the record is held back until its result has been seen.
-pub live shown_record = if @record_before_race is some(earlier) and not playback.has_result {
-  earlier
-} else {
-  saved.results
-}
+live held_tally: Tally? = if playback.has_result { none } else { @tally_before_race }
+pub live shown_tally = @held_tally else saved.results.against(@current.rival)
 
 pub live best_ramp: Drops? = if playback.has_result {
   hindsight.fastest_ramp(deal.course(@number), deal.rolls(@number))
@@ -63,7 +60,7 @@ fn take_turn(move: Move) {
 
   // Leaving a race that's under way doesn't get you out of its result, even if you close the tab.
   if @current.race() is some(started) {
-    @record_before_race = saved.results
+    @tally_before_race = saved.results.against(@current.rival)
     saved.add_result(@number, @current.rival, started.outcome())
   }
 }
@@ -92,7 +89,7 @@ pub fn start_new(opponent: Rival) {
 pub fn retry() { start(Progress { number: @number, rival: @current.rival }) }
 
 pub fn start(next: Progress) {
-  @record_before_race = none
+  @tally_before_race = next.held_tally
   @opening = next
   @current = next.replayed()
   playback.reset()
