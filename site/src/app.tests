@@ -67,6 +67,13 @@ test "the outlook follows the section that you point at, and then your moves" {
   expect tab.texts(css(".speed")) == ["✓11.8 m/s", "✗14.4 m/s"]
 }
 
+test "after a discard, the section that you're pointing at previews the next roll" {
+  tab = open_game()
+  tab.hover("Section 1")
+  tab.press("d")
+  expect tab.texts(css(".outlook b"))[0] == "4.546 s"
+}
+
 test "the rival's row shows what it expected of the sections that it passed over" {
   tab = open_game()
   play(tab, "12")
