@@ -1,5 +1,9 @@
 import test_tabs { css, open_tab, wait }
+import ./deal
+import ./physics
 import ./playing { finish_game, open_game, play, row, winning_moves }
+import ./ramp { Drops, Section }
+import ./words
 
 with test_tabs
 
@@ -72,6 +76,54 @@ test "after a discard, the section that you're pointing at previews the next rol
   tab.hover("Section 1")
   tab.press("d")
   expect tab.texts(css(".outlook b"))[0] == "4.546 s"
+}
+
+type Gesture = point(Section) | point_away | focus(Section) | focus_away | digit(Section) | discard
+
+test "whichever of the pointer and the focus last came to an empty section previews the roll" (
+  gestures: [Gesture; 8],
+) {
+  set_time_limit(120s)
+  tab = open_game()
+  var rolls: List<Int> = deal.rolls(3).map(roll => Int(roll)), placed = [0; 8], discards = 0
+
+  // Where the pointer and the focus are, and the step at which each got there.
+  var pointer: (Int, Section)? = none, focus: (Int, Section)? = none
+  for step, gesture in gestures {
+    match gesture {
+      :point(section) => {
+        tab.hover(css(".you .slot:nth-child({section + 2})"))
+        if pointer?.1 != some(section) { pointer = (step, section) }
+      }
+      :point_away => {
+        tab.hover(css("h1"))
+        pointer = none
+      }
+      :focus(section) => if placed[section] == 0 {
+        tab.focus("Section {section + 1}")
+        if focus?.1 != some(section) { focus = (step, section) }
+      }
+      :focus_away => {
+        tab.focus("Sound")
+        focus = none
+      }
+      :digit(section) => {
+        tab.press("{section + 1}")
+        if placed[section] == 0 { placed[section] = rolls.remove(0) }
+      }
+      :discard => {
+        tab.press("d")
+        if discards < 2 { _ = rolls.remove(0) }
+        discards += 1
+      }
+    }
+
+    var drops: Drops = placed.map(drop => if drop == 0 { 3 } else { drop })
+    aims = [pointer, focus].filter_map(aim => aim).filter(aim => placed[aim.1] == 0)
+    if aims.max() is some((_, section)) { drops[section] = rolls[0] }
+    expected = words.seconds(physics.run(deal.course(3), drops).total_ms())
+    expect tab.texts(css(".outlook b"))[0] == expected
+  }
 }
 
 test "the rival's row shows what it expected of the sections that it passed over" {
