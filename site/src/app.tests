@@ -78,6 +78,17 @@ test "after a discard, the section that you're pointing at previews the next rol
   expect tab.texts(css(".outlook b"))[0] == "4.546 s"
 }
 
+test "a new game doesn't preview a section that you've filled and moved away from" {
+  tab = open_game()
+  if each(true, false) { tab.click("Section 1") } else { tab.press_in("Section 1", "enter") }
+  tab.click("New game")
+  tab.click("Leave it")
+  tab.hover(css("h1"))
+  shown = tab.texts(css(".outlook b"))
+  tab.reload()
+  expect tab.texts(css(".outlook b")) == shown and not tab.is_visible("Roll 1 is a 3")
+}
+
 type Gesture = point(Section) | point_away | focus(Section) | focus_away | digit(Section) | discard
 
 test "whichever of the pointer and the focus last came to an empty section previews the roll" (

@@ -8,10 +8,15 @@ import ./record { Tally }
 import ./rival { Rival }
 import ./saved { Progress }
 
+pub type Cursor = pointer | focus
+data Aim { cursor: Cursor, section: Section }
+
 var opening = saved.opening_game()
 pub var current = @opening.replayed()
-var pointed_section: Section? = none
 var tally_before_race = @opening.held_tally
+
+// The cursors that are on a section, in the order that they got there.
+var aims: List<Aim> = []
 
 pub live number = @opening.number
 live progress = Progress { ..@opening, moves: @current.turns.map(turn => turn.your_move), held_tally: @held_tally }
@@ -32,13 +37,8 @@ pub live best_ramp: Drops? = if playback.has_result {
 // The roll that you have to play now, if there is one.
 pub live your_roll = if @current.yours.is_full() { none } else { @current.roll() }
 
-// The empty section that has the pointer or the focus.
-pub live aim: Section? = if @pointed_section is some(section)
-    and @current.yours.allows(:place(section)) {
-  section
-} else {
-  none
-}
+// The empty section that the pointer or the focus came to last.
+pub live aim: Section? = @aims.last_where(it => @current.yours.allows(:place(it.section)))?.section
 
 // Your ramp, with the roll in hand where you're aiming it.
 pub live planned_ramp = if @aim is some(section) and @your_roll is some(roll) {
@@ -47,7 +47,10 @@ pub live planned_ramp = if @aim is some(section) and @your_roll is some(roll) {
   @current.yours
 }
 
-pub fn point_at(section: Section?) { @pointed_section = section }
+pub fn aim_at(cursor: Cursor, target: Section?) {
+  @aims.retain(it => it.cursor != cursor)
+  if target is some(section) { @aims.push(Aim { cursor, section }) }
+}
 
 pub fn play(move: Move) {
   if @your_roll is none { return }
@@ -56,7 +59,9 @@ pub fn play(move: Move) {
 
 fn take_turn(move: Move) {
   if not @current.play(move) { return }
-  @pointed_section = none
+
+  // A filled section's button is disabled, so it may never hear the focus leave.
+  if move is :place(section) { @aims.retain(it => it != Aim { cursor: :focus, section }) }
 
   // Leaving a race that's under way doesn't get you out of its result, even if you close the tab.
   if @current.race() is some(started) {

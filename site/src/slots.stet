@@ -62,10 +62,10 @@ view YourSlot(section: Section) {
     aria-describedby="sign-{section}"
     disabled={@placed is not none}
     on.click={session.play(:place(section))}
-    on.pointerenter={session.point_at(section)}
-    on.pointerleave={session.point_at(none)}
-    on.focus={session.point_at(section)}
-    on.blur={session.point_at(none)}
+    on.pointerenter={session.aim_at(:pointer, section)}
+    on.pointerleave={session.aim_at(:pointer, none)}
+    on.focus={session.aim_at(:focus, section)}
+    on.blur={session.aim_at(:focus, none)}
   >
     if @placed is some(drop) {
       <span class="placed"><Die face={drop}/></span>

@@ -20,8 +20,8 @@ pub view Stage() {
     class.aiming={session.aim is not none}
     role="presentation"
     on.mount={await keep_painted(element)}
-    on.pointermove={session.point_at(columns.section_at(event.width, event.x))}
-    on.pointerleave={session.point_at(none)}
+    on.pointermove={session.aim_at(:pointer, columns.section_at(event.width, event.x))}
+    on.pointerleave={session.aim_at(:pointer, none)}
     on.click={place_under(event)}
   ></canvas>
 }
