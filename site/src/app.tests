@@ -1,3 +1,4 @@
+import random { Rng }
 import test_tabs { css, open_tab, wait }
 import ./deal
 import ./physics
@@ -91,10 +92,17 @@ test "a new game doesn't preview a section that you've filled and moved away fro
 
 type Gesture = point(Section) | point_away | focus(Section) | focus_away | digit(Section) | discard
 
-test "whichever of the pointer and the focus last came to an empty section previews the roll" (
-  gestures: [Gesture; 8],
-) {
+fn any_gesture(edit rng: Rng) -> Gesture {
+  // With only four sections, the pointer, the focus and the keys often meet.
+  at: Section = rng.below(4)
+  kinds: List<Gesture> = [:point(at), :point_away, :focus(at), :focus_away, :digit(at), :discard]
+  kinds[rng.below(kinds.size)]
+}
+
+test "whichever of the pointer and the focus last came to an empty section previews the roll" {
   set_time_limit(120s)
+  var rng = random.new(each(1..=8))
+  gestures = List.filled_by(24, _ => any_gesture(edit rng))
   tab = open_game()
   var rolls: List<Int> = deal.rolls(3).map(roll => Int(roll)), placed = [0; 8], discards = 0
 
