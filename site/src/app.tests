@@ -1,5 +1,5 @@
 import random { Rng }
-import test_tabs { css, open_tab, wait }
+import test_tabs { css, open_tab, role, wait }
 import ./deal
 import ./physics
 import ./playing { finish_game, open_game, play, row, winning_moves }
@@ -151,6 +151,14 @@ test "the rival's row shows what it expected of the sections that it passed over
 
   // Its forecasts for the 4 are 4485, 4305, 4374, 4386, 4365, 4366 and 4390 ms.
   expect tab.texts(css(".cost")) == ["+0.180", "+0.069", "+0.081", "+0.060", "+0.061", "+0.085"]
+}
+
+test "the keyboard can find out what the figures in the rival's row mean" {
+  tab = open_game()
+  play(tab, "12")
+  tab.press_in("Section 8", "tab")
+  wait(1s)
+  expect tab.texts(role(:tooltip)) == ["In the futures tried, a 4 here averaged 0.180 s slower"]
 }
 
 test "the page fits a phone, with the sections and the roll on one screen" {
