@@ -1,5 +1,5 @@
 import random { Rng }
-import test_tabs { css, open_tab, role, wait }
+import test_tabs { BrowserTab, css, open_tab, role, wait }
 import ./deal
 import ./physics
 import ./playing { finish_game, open_game, play, row, winning_moves }
@@ -159,6 +159,21 @@ test "the keyboard can find out what the figures in the rival's row mean" {
   tab.press_in("Section 8", "tab")
   wait(1s)
   expect tab.texts(role(:tooltip)) == ["In the futures tried, a 4 here averaged 0.180 s slower"]
+}
+
+test "the keyboard can reach every tooltip, all through a game" {
+  tab = open_game()
+  for move in winning_moves.chars {
+    tab.press("{move}")
+    expect unreachable_tips(tab) == 0
+  }
+
+  tab.click("Skip to the finish")
+  expect unreachable_tips(tab) == 0
+}
+
+fn unreachable_tips(tab: BrowserTab) -> Int {
+  tab.count(css("[data-tip]:not(button:enabled, [tabindex='0'])"))
 }
 
 test "the page fits a phone, with the sections and the roll on one screen" {
