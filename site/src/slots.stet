@@ -97,6 +97,7 @@ view RivalSlot(section: Section) {
       cost_ms = turn.cost_ms(:place(section)) else return
       <small
         class="cost"
+        tabindex="0"
         data-tip="In the futures tried, a {turn.roll} here averaged {words.seconds(cost_ms)} slower"
       >
         {words.signed(cost_ms)}
