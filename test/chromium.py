@@ -1,0 +1,101 @@
+#!/usr/bin/env python3
+"""Drives the built site in Chromium, for what a test's tab can't do."""
+import functools, http.server, json, os, shutil, subprocess, tempfile, threading, time
+
+
+class Tab:
+    """Speaks the DevTools protocol, whose messages are JSON and end in a zero byte."""
+
+    def __init__(self, browser, origin):
+        self.browser, self.origin, self.session, self.last_id = browser, origin, {}, 0
+        target = self.call("Target.createTarget", url="about:blank")
+        self.session = self.call("Target.attachToTarget", **target, flatten=True)
+
+    def call(self, method, **params):
+        self.last_id += 1
+        request = {"id": self.last_id, "method": method, "params": params, **self.session}
+        self.browser.stdin.write(json.dumps(request).encode() + b"\0")
+        self.browser.stdin.flush()
+        while (reply := self.receive()).get("id") != self.last_id:
+            pass
+        return reply.get("result", {})
+
+    def receive(self):
+        message = bytearray()
+        while (byte := self.browser.stdout.read(1)) != b"\0":
+            assert byte, "Chromium has stopped"
+            message += byte
+        return json.loads(message)
+
+    def evaluate(self, script):
+        """This gives None while one page is giving way to another."""
+        reply = self.call("Runtime.evaluate", expression=script, returnByValue=True)
+        return reply.get("result", {}).get("value")
+
+    def expect(self, script, wanted):
+        deadline = time.monotonic() + 20
+        while (found := self.evaluate(script)) != wanted:
+            assert time.monotonic() < deadline, f"{script} is {found!r}, not {wanted!r}"
+            time.sleep(0.05)
+
+    def expect_heading(self, wanted):
+        self.expect("document.querySelector('.hand h2').textContent", wanted)
+
+    def visit(self, address):
+        self.evaluate("window.is_earlier_page = true")
+        self.call("Page.navigate", url=self.origin + address)
+        self.expect("!window.is_earlier_page && !!document.querySelector('.hand')", True)
+
+    def open_game(self):
+        self.evaluate("sessionStorage.clear()")
+        self.visit("/?game=3&rival=bernoulli")
+        self.expect_heading("Roll 1 is a 5")
+
+    def click(self, selector, across=0.5, count=1):
+        """`across` is a share of the width, and a `count` of 2 is a double click's second half."""
+        box = self.evaluate(f"document.querySelector('{selector}').getBoundingClientRect().toJSON()")
+        at = {"x": box["x"] + across * box["width"], "y": box["y"] + box["height"] / 2}
+        for kind in ["mousePressed", "mouseReleased"]:
+            self.call("Input.dispatchMouseEvent", type=kind, **at, button="left", clickCount=count)
+
+
+def across_board(sections):
+    return (0.7 + sections) / 9.2
+
+
+def a_double_click_that_slips_plays_one_roll(tab):
+    tab.open_game()
+    tab.click("#stage", across_board(0.99))
+    tab.click("#stage", across_board(1.01), count=2)
+    tab.expect_heading("Roll 2 is a 4")
+
+
+class QuietHandler(http.server.SimpleHTTPRequestHandler):
+    def log_message(self, *_):
+        pass
+
+
+def main():
+    handler = functools.partial(QuietHandler, directory=os.environ["SITE"])
+    server = http.server.ThreadingHTTPServer(("127.0.0.1", 0), handler)
+    threading.Thread(target=server.serve_forever, daemon=True).start()
+
+    program = os.environ.get("CHROME_PATH") or shutil.which("chromium")
+    assert program, "Put chromium on PATH, or set CHROME_PATH"
+    with tempfile.TemporaryDirectory(ignore_cleanup_errors=True) as profile:
+        flags = ["--headless", "--remote-debugging-pipe", "--disable-background-networking"]
+        flags += ["--window-size=1280,900", f"--user-data-dir={profile}"]
+        if os.geteuid() == 0:
+            flags.append("--no-sandbox")  # Chromium has no sandbox of its own for root.
+
+        # Chromium takes its messages on descriptor 3, and answers on 4.
+        command = ["sh", "-c", 'exec "$@" 3<&0 4>&1 >/dev/null 2>&1', "sh", program, *flags]
+        with subprocess.Popen(command, stdin=subprocess.PIPE, stdout=subprocess.PIPE) as browser:
+            try:
+                tab = Tab(browser, f"http://127.0.0.1:{server.server_port}")
+                a_double_click_that_slips_plays_one_roll(tab)
+            finally:
+                browser.terminate()
+
+
+main()
