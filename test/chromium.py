@@ -1,6 +1,6 @@
 #!/usr/bin/env python3
 """Drives the built site in Chromium, for what a test's tab can't do."""
-import functools, http.server, json, os, shutil, subprocess, tempfile, threading, time
+import functools, http.server, itertools, json, os, shutil, subprocess, tempfile, threading, time
 
 
 class Tab:
@@ -63,11 +63,34 @@ def across_board(sections):
     return (0.7 + sections) / 9.2
 
 
+def section_button(number):
+    return f".you .slot:nth-of-type({number})"
+
+
 def a_double_click_that_slips_plays_one_roll(tab):
     tab.open_game()
     tab.click("#stage", across_board(0.99))
     tab.click("#stage", across_board(1.01), count=2)
     tab.expect_heading("Roll 2 is a 4")
+
+
+def a_double_click_plays_one_roll_wherever_its_halves_land(tab):
+    controls = [
+        ("#stage", across_board(0.5)),
+        ("#stage", across_board(1.5)),
+        (section_button(3),),
+        (section_button(4),),
+        (".hand button",),
+    ]
+    for first, second in itertools.product(controls, repeat=2):
+        print("double click on", first, "and", second)
+        tab.open_game()
+        tab.click(*first)
+        tab.click(*second, count=2)
+
+        # The second roll, which is a 4, is still there to play.
+        tab.click(section_button(8))
+        tab.expect(f"document.querySelector('{section_button(8)}').ariaLabel", "Section 8 drops 4 m")
 
 
 class QuietHandler(http.server.SimpleHTTPRequestHandler):
@@ -94,6 +117,7 @@ def main():
             try:
                 tab = Tab(browser, f"http://127.0.0.1:{server.server_port}")
                 a_double_click_that_slips_plays_one_roll(tab)
+                a_double_click_plays_one_roll_wherever_its_halves_land(tab)
             finally:
                 browser.terminate()
 
