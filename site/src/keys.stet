@@ -27,11 +27,9 @@ fn all_commands() -> List<Command<Shortcut>> {
 }
 
 pub fn press(event: KeyEvent) {
-  // A key that's held down would otherwise spend both discards.
-  if event.repeat { return }
   shortcut = @listener.press(event, @commands) else return
   match shortcut {
-    :play(move) => session.play(move)
-    :new_game => top_bar.ask_for_new_game(session.current.rival)
+    :play(move) => session.play_by_key(event, move)
+    :new_game => if not event.repeat { top_bar.ask_for_new_game(session.current.rival) }
   }
 }

@@ -19,7 +19,12 @@ var tally_before_race = @opening.held_tally
 var aims: List<Aim> = []
 
 pub live number = @opening.number
-live progress = Progress { ..@opening, moves: @current.turns.map(turn => turn.your_move), held_tally: @held_tally }
+
+live progress = Progress {
+  ..@opening,
+  moves: @current.turns.map(turn => turn.your_move),
+  held_tally: @held_tally,
+}
 
 pub live race = @current.race()
 pub live is_unfinished = not @current.turns.is_empty() and not @current.is_built()
@@ -52,7 +57,16 @@ pub fn aim_at(cursor: Cursor, target: Section?) {
   if target is some(section) { @aims.push(Aim { cursor, section }) }
 }
 
-pub fn play(move: Move) {
+// A move can't be taken back, so neither a double click nor a held key plays a second roll.
+pub fn play_by_click(event: PointerEvent, move: Move) {
+  if event.click_count < 2 { play(move) }
+}
+
+pub fn play_by_key(event: KeyEvent, move: Move) {
+  if not event.repeat { play(move) }
+}
+
+fn play(move: Move) {
   if @your_roll is none { return }
   take_turn(move)
 }

@@ -61,7 +61,7 @@ view YourSlot(section: Section) {
     }
     aria-describedby="sign-{section}"
     disabled={@placed is not none}
-    on.click={session.play(:place(section))}
+    on.click={session.play_by_click(event, :place(section))}
     on.pointerenter={session.aim_at(:pointer, section)}
     on.pointerleave={session.aim_at(:pointer, none)}
     on.focus={session.aim_at(:focus, section)}

@@ -27,7 +27,9 @@ pub view Stage() {
 }
 
 fn place_under(event: PointerEvent) {
-  if columns.section_at(event.width, event.x) is some(section) { session.play(:place(section)) }
+  if columns.section_at(event.width, event.x) is some(section) {
+    session.play_by_click(event, :place(section))
+  }
 }
 
 // This only paints a frame that differs from the last, so a still picture costs next to nothing.

@@ -66,10 +66,9 @@ view Outlook() {
 view DiscardButton() {
   left = session.current.yours.discards_left()
 
-  // The second half of a double click would throw away a roll that you haven't seen.
   <button
     disabled={left == 0 or session.your_roll is none}
-    on.click={if event.click_count < 2 { session.play(:discard) }}
+    on.click={session.play_by_click(event, :discard)}
   >
     if left == 0 { "No discards left" } else { "Discard it" }
   </button>
