@@ -93,6 +93,22 @@ def a_double_click_plays_one_roll_wherever_its_halves_land(tab):
         tab.expect(f"document.querySelector('{section_button(8)}').ariaLabel", "Section 8 drops 4 m")
 
 
+def a_page_that_back_revives_has_the_moves_made_since(tab):
+    tab.open_game()
+    tab.click(section_button(8))
+    tab.expect_heading("Roll 2 is a 4")
+    tab.visit("/?game=2&rival=newton")
+    tab.expect("!!document.querySelector('dialog[open]')", True)
+    tab.call("Input.dispatchKeyEvent", type="keyDown", key="Escape", windowsVirtualKeyCode=27)
+    tab.expect("!!document.querySelector('dialog[open]')", False)
+    tab.click(section_button(7))
+    tab.expect_heading("Roll 3 is a 2")
+
+    tab.evaluate("window.is_later_page = true; history.back()")
+    tab.expect("!window.is_later_page", True)
+    tab.expect_heading("Roll 3 is a 2")
+
+
 class QuietHandler(http.server.SimpleHTTPRequestHandler):
     def log_message(self, *_):
         pass
@@ -118,6 +134,7 @@ def main():
                 tab = Tab(browser, f"http://127.0.0.1:{server.server_port}")
                 a_double_click_that_slips_plays_one_roll(tab)
                 a_double_click_plays_one_roll_wherever_its_halves_land(tab)
+                a_page_that_back_revives_has_the_moves_made_since(tab)
             finally:
                 browser.terminate()
 
