@@ -38,6 +38,18 @@ pub proof fn promises_are_kept(course: Course, built: Ramp, drops: Drops, sectio
   steeper_gives_more_energy(course, built.filled_with(1), drops, section)
 }
 
+// It doesn't hedge either: a bonus is left open only if the ramp could still win it or miss it.
+pub proof fn doubts_are_real(course: Course, built: Ramp, section: Section) {
+  spec chance = bonus_chance(course, built, section)
+  claim chance == :certain or any filler: Face {
+    physics.run(course, built.filled_with(filler)).crossings[section].bonus_ms == 0
+  }
+
+  claim chance == :gone or any filler: Face {
+    physics.run(course, built.filled_with(filler)).crossings[section].bonus_ms > 0
+  }
+}
+
 proof fn steeper_gives_more_energy(course: Course, gentle: Drops, steep: Drops, section: Section) {
   require every i in 0..section_count { gentle[i] <= steep[i] }
   claim physics.run(course, gentle).crossings[section].exit

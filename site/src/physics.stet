@@ -43,6 +43,9 @@ pub fn speed_mm_per_s(energy: Energy) -> Int {
 
 // This is rounded to the nearest millimeter.
 pub fn slope_length_mm(drop: Face) -> Int {
+  spec squared = 5000 * 5000 + drop * drop * 1_000_000
+  claim (2 * result - 1) * (2 * result - 1) <= 4 * squared < (2 * result + 1) * (2 * result + 1)
+
   half_millimeters = ((section_width_m * section_width_m + drop * drop) * 4_000_000).isqrt()
   (half_millimeters + 1) / 2
 }
@@ -79,6 +82,12 @@ pub fn cross(surface: Surface, drop: Face, entry: Energy) -> Crossing {
     is_within = 19_600 * result.exit <= zone.limit * zone.limit * 1_000_000
     result.bonus_ms == (if is_within { zone.bonus_ms } else { 0 })
   }
+
+  // At the mean of its two speeds, the ball covers the slope in its time, to the nearest
+  // millisecond.
+  spec twice_mean_speed = speed_mm_per_s(entry) + speed_mm_per_s(result.exit)
+  claim 2 * (result.rolling_ms * twice_mean_speed - 2000 * slope_length_mm(drop)).abs()
+    <= twice_mean_speed
 
   gained = entry + drop * 1000
   exit = if surface is :rough { gained / 2 } else { gained }

@@ -43,6 +43,13 @@ pub proof fn gains_add_up(race: Race) {
   claim range_list(0, section_count).sum(section => race.gain_ms(section)) == race.lead_ms()
 }
 
+// Each gain belongs to its own section: the gains so far are the lead at that point.
+pub proof fn gains_follow_the_lead(race: Race, last: Section) {
+  claim range_list(0, last + 1).sum(section => race.gain_ms(section))
+    == race.rivals.crossings[..=last].sum(crossing => crossing.rolling_ms - crossing.bonus_ms)
+      - race.yours.crossings[..=last].sum(crossing => crossing.rolling_ms - crossing.bonus_ms)
+}
+
 // A ramp that wins in your lane would also win in the rival's.
 pub proof fn neither_lane_is_favored(course: Course, first: Drops, second: Drops) {
   claim (Race(course, first, second).outcome() == :won)

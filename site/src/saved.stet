@@ -27,6 +27,17 @@ pub fn Progress.replayed(self) -> Game {
   claim never panics
   claim terminates
 
+  // It's the same game, with your moves in their order, as far as the first that isn't allowed.
+  claim result.course == deal.course(@number) and result.rival == @rival
+  claim result.turns.size <= @moves.size
+  claim every i in 0..result.turns.size {
+    result.turns[i].your_move == @moves[i] and result.turns[i].roll == deal.rolls(@number)[i]
+  }
+
+  claim if @moves.get(result.turns.size) is some(next) {
+    result.is_built() or not result.yours.allows(next)
+  }
+
   var restored = Game(deal.course(@number), deal.rolls(@number), @rival)
   for move in @moves {
     if not restored.play(move) { break }
