@@ -37,6 +37,16 @@ test "a slow zone pays at exactly its limit, and not above it" {
   expect run(course, [6, 3, 2, 1, 1, 1, 1, 1]).bonus_ms() == 0
 }
 
+test "at every speed, more of it never costs time, and roughness never saves any" {
+  drop: Face = each(1..=6)
+  for entry in 0..(section_count - 1) * max_gain {
+    expect cross(:smooth, drop, entry).rolling_ms <= cross(:rough, drop, entry).rolling_ms
+    for surface in [Surface.smooth, :rough] {
+      expect cross(surface, drop, entry + 1).rolling_ms <= cross(surface, drop, entry).rolling_ms
+    }
+  }
+}
+
 test "every section takes as long as the laws of motion say" (course: Course, drops: Drops) {
   expect obeys_the_laws(course, drops)
 }

@@ -85,3 +85,21 @@ test "it keeps the best of a future's rolls for its last gap, and discards the o
   times = future.map(roll => physics.run(course, built.filled_with(roll)).total_ms())
   expect times.min() == some(play_out(course, built, future))
 }
+
+test "a future is timed by a ramp that its rolls could really finish" (
+  course: Course,
+  drops: Drops,
+  gaps: [ramp.Section; 3],
+  rolls: [Face; 5],
+) {
+  built = ramp_of(List.filled_by(8, i => if gaps.has(i) { 0 } else { drops[i] }), each(0..=2))
+  future = rolls[..built.rolls_left()]
+  expect finishing_times(course, built, future).has(play_out(course, built, future))
+}
+
+// The race time of every way to play these rolls.
+fn finishing_times(course: Course, built: Ramp, rolls: [Face]) -> List<Int> {
+  if built.finished() is some(drops) { return [physics.run(course, drops).total_ms()] }
+  built.legal_moves()
+    .flat_map(move => finishing_times(course, built.after(rolls[0], move), rolls[1..]))
+}
