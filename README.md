@@ -6,13 +6,19 @@ It's written in Stet, whose pages are experimental. It has only been tried in Ch
 
     stet run --watch     # serves it on port 8080, with Node 22.15 or later
     stet test            # runs the tests, which need Chromium
-    stet test --scripts  # also compares the rivals over 2000 games
+    stet test --scripts  # also runs the scripts in test/, which need Python 3.10
     stet prove           # proves the claims
     stet release         # writes site/dist, to be served at the top of a site
 
+## Questions for the owner
+
+1. **Should leaving a game count as a loss?** Today it isn't counted. So a player can leave a game that looks lost, or see its rolls, open its link again and have that try count. The alternative is to count a game from its first move, which would also punish someone who's just interrupted.
+2. **Should the record remember every game?** Today it remembers 200, so an older game counts again if it's replayed. Remembering them all would take about 7 bytes a game.
+3. **Should a photo finish be timed more finely?** Today each section is rounded to a millisecond, so that the graph's figures add up to the lead. Of 20,000 races between Galileo and Bernoulli, that gave 27 to the ball that was really a little slower, and tied 103 between different ramps. Finer timing would change some of the rivals' moves in games that are already saved or shared.
+
 ## How to play
 
-Click an empty section, or press 1 to 8, to put the roll there. Pointing at one previews it. D discards the roll, which you may do twice, and N starts a new game.
+Click an empty section, or press 1 to 8, to put the roll there. Pointing at one, or tabbing to it, previews it. D discards the roll, which you may do twice, and N starts a new game.
 
 - A section is 5 m across, and drops as many meters as its number.
 - A **rough** section takes half of the ball's energy.
@@ -27,7 +33,10 @@ After the race you can scrub through it, see the fastest ramp that the rolls all
 - A player who fills their ramp first still gets the remaining rolls, and their spare discards take them.
 - The ramps end at the same finish line, but may end at different depths. The picture scales its heights to fit, and plays the race at three quarters speed.
 - A ball moves as a point under gravity, and loses nothing at a corner. Its energy is a height in whole millimeters, and halving rounds it down. Each section is timed to the millisecond, and equal totals tie.
-- Each tab keeps its game through a reload. Your record counts only the first race with a game's rolls, and remembers 200 games for that. A game that's left before its race isn't counted, but a race counts as soon as it starts.
+- A race is explained by the section where the winner gained the most, and by what was worth the most there: the bonus, the speed on arrival or the drop.
+- A double click or a held key plays just one roll.
+- Each tab keeps its game through a reload. From its first move until its race, the page asks before a new game or a link replaces it. Closing the tab doesn't ask.
+- Your record counts only the first race with a game's rolls, and remembers 200 games for that. A game that's left before its race isn't counted, but a race counts as soon as it starts. Its tab shows the new record once you've seen the result.
 
 ## The rules that it keeps
 
@@ -42,22 +51,23 @@ These are **proved** for every course, every sequence of rolls and every way of 
 | Identical ramps always tie. The lower time wins, and neither lane is favored. | game.stet, race.stet |
 | The rival doesn't see the real rolls: its move is the same whatever the rolls to come are, and whatever you've played. | game.stet |
 | The rival has a forecast for every legal move, and plays one that no other forecast beats. Working them out from the futures is only tested. | game.stet, rival.stet |
-| A ball starts from rest, gains just its drop's energy, loses half in a rough section and none elsewhere, and never stops. It's paid a slow zone's bonus if it stays within the limit, and never otherwise. Its time is its sections' times less its bonuses. How long a section takes is only tested. | physics.stet |
-| A bonus that's called yours is paid, and one that's out of reach isn't, however the ramp is finished. | outlook.stet |
-| The sections' gains add up to the lead. The section that's picked as deciding is one where the winner gained the most. Putting that into words is only tested. | race.stet, lead.stet |
+| A ball starts from rest, gains just its drop's energy, loses half in a rough section and none elsewhere, and never stops. It's paid a slow zone's bonus if it stays within the limit, and never otherwise. A section takes its length over the mean of the ball's speeds at its ends, and the ball's time is its sections' times less its bonuses. | physics.stet |
+| A bonus that's called yours is paid, and one that's out of reach isn't, however the ramp is finished. Any other could go either way, for some rolls. During a preview, that's said of the ramp with the previewed roll in it. | outlook.stet |
+| The sections' gains add up to the lead, at the end of every section. The section that's picked as deciding is one where the winner gained the most. Naming the cause, and putting it into words, is only tested. | race.stet, lead.stet |
 | A race is explained with "Identical ramps always tie" just when the ramps are identical. | words.stet |
 | The ramp in hindsight is made from the ten rolls, and no ramp that's made from them is faster. | hindsight.stet |
 | The record adds a result once, to the right column against the right rival, unless that game is among the last 200 that it counted. When the page adds a result is only tested. | record.stet |
+| Replaying a save gives its course, rolls and rival, and your moves in order, up to any that isn't allowed. Writing the save and reading it are only tested. | saved.stet |
 | Dealing a game never panics. Playing a turn, working out a race and replaying any saved list of moves always end, and never panic. So does the search in hindsight, given a stack that holds its nine calls. Running out of memory isn't covered. | deal.stet, game.stet, race.stet, saved.stet, hindsight.stet |
 
 These are **only tested**:
 
 - Each section's time agrees with the laws of motion on generated courses and ramps, and a straight slope's with the textbook.
-- The die is fair, each bonus can be either won or missed, and a game's number deals what it always has.
-- A forecast is the average over the rival's futures, which are fair and the same for every move. The rival makes sensible moves.
+- The die is fair, each bonus is won by a ramp of ones and missed by a ramp of sixes, and a game's number deals what it always has.
+- A forecast is the average over the rival's futures, which are fair and the same for every move. Each is timed by a ramp that its rolls could finish, though not always the fastest. The rival makes sensible moves.
 - More futures build faster ramps on average, though not in every game. Over games 1 to 2000, each rival has to beat the one below by three standard errors (test/rivals.sh). Bernoulli gains 49.9 ± 5.6 ms on Galileo, and Newton 26.5 ± 4.1 ms on Bernoulli.
 - A ball is drawn crossing the line at exactly its time, and the graph's curve ends at the lead.
-- All that the page shows and does: the dice, the figures, the pixels of both canvases, the keys, the links, saving, the fit on a phone, and that its views and handlers don't panic.
+- All that the page shows and does: the dice, the figures, the pixels of both canvases, the keys, the links, saving, the fit on a phone, and that its views and handlers don't panic. A double click that moves, and a page that Back revives, are tested by test/chromium.py.
 
 A test plays a game with the sound on, but nothing checks how it sounds.
 
