@@ -83,12 +83,6 @@ pub fn cross(surface: Surface, drop: Face, entry: Energy) -> Crossing {
     result.bonus_ms == (if is_within { zone.bonus_ms } else { 0 })
   }
 
-  // At the mean of its two speeds, the ball covers the slope in its time, to the nearest
-  // millisecond.
-  spec twice_mean_speed = speed_mm_per_s(entry) + speed_mm_per_s(result.exit)
-  claim 2 * (result.rolling_ms * twice_mean_speed - 2000 * slope_length_mm(drop)).abs()
-    <= twice_mean_speed
-
   gained = entry + drop * 1000
   exit = if surface is :rough { gained / 2 } else { gained }
   bonus_ms = if surface is :slow(zone) and zone.rewards(exit) { Int(zone.bonus_ms) } else { 0 }
@@ -99,6 +93,14 @@ pub fn cross(surface: Surface, drop: Face, entry: Energy) -> Crossing {
   Crossing { drop, entry, exit, rolling_ms, bonus_ms }
 }
 
+// At the mean of its two speeds, a ball covers the slope in its time, to the nearest millisecond.
+pub proof fn time_fits_the_slope(surface: Surface, drop: Face, entry: EntryEnergy) {
+  spec crossing = cross(surface, drop, entry)
+  spec twice_mean_speed = speed_mm_per_s(entry) + speed_mm_per_s(crossing.exit)
+  claim 2 * (crossing.rolling_ms * twice_mean_speed - 2000 * slope_length_mm(drop)).abs()
+    <= twice_mean_speed
+}
+
 // One ball's trip from a standstill to the finish.
 pub data Run { crossings: List<Crossing> } where crossings.size == section_count
 
@@ -107,12 +109,23 @@ pub fn run(course: Course, drops: Drops) -> Run {
   claim terminates
   claim every i in 0..section_count { result.crossings[i].drop == drops[i] }
   claim every i in 0..section_count {
-    result.crossings[i] == cross(course[i], drops[i], energy_before(result.crossings, i))
+    result.crossings[i] == cross(course[i], drops[i], result.crossings[i].entry)
   }
 
   // A ball starts from rest, and loses nothing at a corner.
   claim result.crossings[0].entry == 0
   claim every i in 1..section_count { result.crossings[i].entry == result.crossings[i - 1].exit }
+
+  // These say what `cross` does to energy and bonuses, for proofs that compare two runs.
+  claim every i in 0..section_count {
+    gained = result.crossings[i].entry + drops[i] * 1000
+    result.crossings[i].exit == (if course[i] is :rough { gained / 2 } else { gained })
+  }
+
+  claim every i in 0..section_count {
+    (result.crossings[i].bonus_ms > 0)
+      == (course[i] is :slow(zone) and zone.bonus_ms > 0 and zone.rewards(result.crossings[i].exit))
+  }
 
   var crossings = List<Crossing>()
   for i, drop in drops {
