@@ -57,7 +57,7 @@ These are **proved** for every course, every sequence of rolls and every way of 
 | A race is explained with "Identical ramps always tie" just when the ramps are identical. | words.stet |
 | The ramp in hindsight is made from the ten rolls, and no ramp that's made from them is faster. | hindsight.stet |
 | The record adds a result once, to the right column against the right rival, unless that game is among the last 200 that it counted. When the page adds a result is only tested. | record.stet |
-| Replaying a save gives its course, rolls and rival, and your moves in order, up to any that isn't allowed. Writing the save and reading it are only tested. | saved.stet |
+| Replaying a save gives its course and rival, and your moves in order with their rolls, up to any that isn't allowed. Writing the save and reading it are only tested. | saved.stet |
 | Dealing a game never panics. Playing a turn, working out a race and replaying any saved list of moves always end, and never panic. So does the search in hindsight, given a stack that holds its nine calls. Running out of memory isn't covered. | deal.stet, game.stet, race.stet, saved.stet, hindsight.stet |
 
 These are **only tested**:
