@@ -10,12 +10,6 @@ It's written in Stet, whose pages are experimental. It has only been tried in Ch
     stet prove           # proves the claims
     stet release         # writes site/dist, to be served at the top of a site
 
-## Questions for the owner
-
-1. **Should leaving a game count as a loss?** Today it isn't counted. So a player can leave a game that looks lost, or see its rolls, open its link again and have that try count. The alternative is to count a game from its first move, which would also punish someone who's just interrupted.
-2. **Should the record remember every game?** Today it remembers 200, so an older game counts again if it's replayed. Remembering them all would take about 7 bytes a game.
-3. **Should a photo finish be timed more finely?** Today each section is rounded to a millisecond, so that the graph's figures add up to the lead. Of 20,000 races between Galileo and Bernoulli, that gave 27 to the ball that was really a little slower, and tied 103 between different ramps. Finer timing would change some of the rivals' moves in games that are already saved or shared.
-
 ## How to play
 
 Click an empty section, or press 1 to 8, to put the roll there. Pointing at one, or tabbing to it, previews it. D discards the roll, which you may do twice, and N starts a new game.
@@ -25,18 +19,50 @@ Click an empty section, or press 1 to 8, to put the roll there. Pointing at one,
 - A **slow** zone pays a ball that stays within its speed limit. The ball leaps ahead by the bonus, so the first over the line is always the winner.
 - The rivals Galileo, Bernoulli and Newton try each move against 1, 6 and 120 made-up futures. You see their move after you've made yours.
 
-After the race you can scrub through it, see the fastest ramp that the rolls allowed, retry them, or copy a link that deals the same game to a friend.
+After the race you can scrub through it, see the fastest ramp that the rolls allowed, or retry them. The result lists all ten rolls with each player's section or discard, and marks any that were never dealt.
+
+## Playing a friend
+
+Two people play by links, with no server.
+
+1. **Send.** Once your race's result has been shown, "Challenge a friend" copies a link with the game, your moves and your name. Until then, its link only deals the same game against the computer.
+2. **Play.** Your friend gets the same course and rolls, with you as the second player. They see each of your moves after they've played that roll, and no forecasts. "Retry these rolls" keeps you as their rival, and new rolls go back to the computer rival that they last chose.
+3. **Answer.** After that race, "Send the result" copies a link that plays it for anyone, with both players by name and no moves to make.
+
+- A name is optional, remembered, trimmed, at most 16 characters, and shown as plain text. Without one, a sender is "Challenger" and whoever answers is "Friend".
+- All friends share one tally, "Against friends". Watching a result changes no tally, but counts as having seen its rolls.
+- If a player's record had the game before their race, both kinds of link say so from the start: "Ann had seen these rolls".
+- A reload keeps a friend's game or a result. Both links ask before replacing an unfinished game, even one with the same number, but the very challenge that the tab is playing carries on.
+- A link that's cut short, or whose moves break the rules or leave a ramp unfinished, gets "This link is damaged". It changes neither the tab's game nor the record.
+
+### The link's form
+
+Both kinds are `/?f=CODE`, where CODE is UTF-8 JSON in URL-safe base64, without padding. A challenge has a `challenger`, and a result has an `answer` too:
+
+    {"game":3,
+     "challenger":{"name":"Ann","moves":"1326784DD5","seen":false},
+     "answer":{"name":"Bob","moves":"32145678DD","seen":false}}
+
+A move is a section's number, or D for a discard. The page always writes ten, ending with any spare discards, so that a link's length says nothing about them. It also reads moves that leave the spare discards out. `seen` says that the player had seen the rolls.
+
+**A link doesn't resist a determined cheat.** Base64 only keeps the moves from being read at a glance. Anyone can decode them, or write a link with another name or other legal moves.
+
+## Limits
+
+- Leaving a game isn't a loss. So a player can leave one that looks lost, or see its rolls, open its link again and have that try count.
+- The record remembers 200 games, raced or watched. An older one counts again, and its rolls aren't said to have been seen.
+- Each section is timed to the millisecond, so that the graph's figures add up to the lead. Of 20,000 races between Galileo and Bernoulli, that gave 27 to the ball that was really a little slower, and tied 103 between different ramps.
 
 ## Where the brief is silent
 
-- The second player is always the computer.
 - A player who fills their ramp first still gets the remaining rolls, and their spare discards take them.
 - The ramps end at the same finish line, but may end at different depths. The picture scales its heights to fit, and plays the race at three quarters speed.
+- Where the ramps meet, both rails and both balls stay plain to see, and a bonus's label readable. Every section shows its number, on a phone too.
 - A ball moves as a point under gravity, and loses nothing at a corner. Its energy is a height in whole millimeters, and halving rounds it down. Each section is timed to the millisecond, and equal totals tie.
 - A race is explained by the section where the winner gained the most, and by what was worth the most there: the bonus, the speed on arrival or the drop.
 - A double click or a held key plays just one roll.
 - Each tab keeps its game through a reload. From its first move until its race, the page asks before a new game or a link replaces it. Closing the tab doesn't ask.
-- Your record counts only the first race with a game's rolls, and remembers 200 games for that. A game that's left before its race isn't counted, but a race counts as soon as it starts. Its tab shows the new record once you've seen the result.
+- Your record counts only the first race with a game's rolls, whoever it's against. A game that's left before its race isn't counted, but a race counts as soon as it starts. Its tab shows the new record once you've seen the result.
 
 ## The rules that it keeps
 
