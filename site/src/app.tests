@@ -189,6 +189,17 @@ test "the page fits a phone, with the sections and the roll on one screen" {
   expect tab.bounding_box("Section 1").y >= 0.0
 }
 
+test "on a phone, every section has its number above it" {
+  tab = open_game()
+  tab.resize(360, 640)
+  expect tab.texts(css(".numeral")) == ["1", "2", "3", "4", "5", "6", "7", "8"]
+  for i, numeral in tab.bounding_boxes(css(".numeral")) {
+    slot = tab.bounding_box("Section {i + 1}")
+    expect slot.x < numeral.x + numeral.width / 2.0 < slot.x + slot.width
+    expect not tab.bounding_boxes(css(".slot, .speed")).any(box => box.overlaps(numeral))
+  }
+}
+
 test "nothing that someone might do makes the page panic" {
   set_time_limit(120s)
   open_game().run_random_steps(60)

@@ -34,7 +34,9 @@ button.slot:enabled:is(:hover, :focus-visible) { border: 1.5px solid var(--you);
 
 @container (max-width: 680px) {
   .roomy { display: none }
-  .sign { font-size: 0.68rem }
+  .signs { padding-top: 0.3rem }
+  .sign { font-size: 0.68rem; line-height: 1.1 }
+  .sign b { display: flex; flex-direction: column-reverse }
   .sign small { font-size: 0.62rem }
   .slot { margin-inline: 1px }
   .you .slot { --die-size: 1.8rem }

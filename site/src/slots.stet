@@ -31,20 +31,24 @@ view Sign(section: Section, surface: Surface) {
     class.slow={surface is :slow(_)}
   >
     match surface {
-      :smooth => <b>"{section + 1}"</b>
+      :smooth => <b class="numeral">"{section + 1}"</b>
       :rough => {
         <small class="roomy">"halves energy"</small>
-        <b><span class="roomy">"{section + 1} · "</span>"Rough"</b>
+        <SignTitle section={section} kind="Rough"/>
       }
       :slow(zone) => {
         <small>
           "≤{zone.limit}"<span class="roomy">" m/s:"</span>
           " −{words.bonus(zone.bonus_ms)}"
         </small>
-        <b><span class="roomy">"{section + 1} · "</span>"Slow"</b>
+        <SignTitle section={section} kind="Slow"/>
       }
     }
   </div>
+}
+
+view SignTitle(section: Section, kind: Str) {
+  <b><span class="numeral">"{section + 1}"</span><span class="roomy">" · "</span>{kind}</b>
 }
 
 view YourSlot(section: Section) {
