@@ -8,14 +8,35 @@ import ./scene { Camera, Track }
 import ./words
 
 const radius = 9.0
+const outline = 1.5
 const flash_every_ms = 250
 
 // A ball's labels go this far below it, or above it if that's negative.
 pub data Lane { camera: Camera, track: Track, color: Color, label_offset: F64 }
 
+pub data Ball { center: Point, spin: F64, color: Color }
+
 // Until there's a run, the ball waits at the top.
-pub fn Lane.paint_ball(self, canvas: Painter, run: read Run?, clock_ms: F64) {
-  @paint_marble(canvas, if run is some(started) { motion.along_at(started, clock_ms) } else { 0.0 })
+pub fn Lane.ball(self, run: read Run?, clock_ms: F64) -> Ball {
+  along = if run is some(started) { motion.along_at(started, clock_ms) } else { 0.0 }
+  Ball { center: @center(along), spin: along * 1.5 * tau - 2.2, color: @color }
+}
+
+// Where one ball would cover the other, the higher one rides over it. Neither moves along the
+// course, so the lead looks the same.
+pub fn parted(far: Ball, near: Ball) -> [Ball; 2] {
+  (upper, lower) = if far.center.y <= near.center.y { (far, near) } else { (near, far) }
+  (reach, across) = (2.0 * radius + outline, (upper.center.x - lower.center.x).abs())
+  if across >= reach { return [upper, lower] }
+
+  clear_y = lower.center.y - (reach * reach - across * across).sqrt()
+  [Ball { ..upper, center: Point(upper.center.x, min(upper.center.y, clear_y)) }, lower]
+}
+
+pub fn Ball.paint(self, canvas: Painter) {
+  canvas.disc(@center, radius + outline, colors.card)
+  canvas.disc(@center, radius, @color)
+  canvas.disc(@center.moved(5.0 * @spin.cos(), 5.0 * @spin.sin()), 2.2, colors.white)
 }
 
 pub fn Lane.paint_traces(self, canvas: Painter, run: Run, clock_ms: F64) {
@@ -33,15 +54,6 @@ fn Lane.center(self, along: F64) -> Point {
   (behind, ahead) = (@camera.on_track(@track, along - 0.1), @camera.on_track(@track, along + 0.1))
   angle = (ahead.y - behind.y).atan2(ahead.x - behind.x)
   @camera.on_track(@track, along).moved(0.0, -(radius + 2.0) / angle.cos())
-}
-
-fn Lane.paint_marble(self, canvas: Painter, along: F64) {
-  center = @center(along)
-  canvas.disc(center, radius + 1.5, colors.card)
-  canvas.disc(center, radius, @color)
-
-  spin = along * 1.5 * tau - 2.2
-  canvas.disc(center.moved(5.0 * spin.cos(), 5.0 * spin.sin()), 2.2, colors.white)
 }
 
 // As in a strobe photograph, the marks are further apart where the ball went faster.

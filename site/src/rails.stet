@@ -5,7 +5,7 @@ import ./physics { Course }
 import ./ramp { Drops }
 import ./scene { Camera, Track }
 
-pub fn paint(canvas: Painter, camera: Camera, course: Course, track: Track, color: Color) {
+pub fn paint(canvas: Painter, camera: Camera, track: Track, color: Color) {
   start = camera.on_track(track, 0.0)
   canvas.line([start.moved(-18.0, 0.0), start], color, width: 4.0)
 
@@ -14,20 +14,20 @@ pub fn paint(canvas: Painter, camera: Camera, course: Course, track: Track, colo
     match slope.kind {
       :empty => canvas.line([from, to], color.faded(0.65), width: 2.0, is_dashed: true)
       :previewed => paint_rail(canvas, from, to, colors.white)
-      :placed => {
-        if course[section] is :rough { paint_teeth(canvas, from, to) }
-        paint_rail(canvas, from, to, color)
-      }
+      :placed => paint_rail(canvas, from, to, color)
     }
 
     canvas.disc(to, 3.5, color)
   }
 }
 
-pub fn paint_trestles(canvas: Painter, camera: Camera, track: Track, color: Color) {
+// The trestles and teeth of both tracks go under both rails, so that they cover neither.
+pub fn paint_trestles(canvas: Painter, camera: Camera, course: Course, track: Track, color: Color) {
   for section, slope in track.slopes {
+    if slope.kind != :placed { continue }
     (from, to) = ends(camera, track, section)
-    if slope.kind == :placed { paint_trestle(canvas, from, to, color) }
+    paint_trestle(canvas, from, to, color)
+    if course[section] is :rough { paint_teeth(canvas, from, to) }
   }
 }
 

@@ -4,7 +4,7 @@ import ./outlook { assumed_drop }
 import ./painter { Point }
 import ./physics { Course }
 import ./race { Race }
-import ./ramp { Drops, Face, Ramp, Section }
+import ./ramp { Drops, Face, Ramp, Section, section_count }
 
 // A `previewed` section shows the roll that you're about to put there.
 pub type SlopeKind = empty | previewed | placed
@@ -41,6 +41,12 @@ fn Track.trail(edit self, earlier: Track, lag: F64) {
   }
 }
 
+// Moves the end of one section down, and leaves the track's other joints where they are.
+fn Track.lower_end(edit self, section: Section, meters: F64) {
+  @slopes[section].drop += meters
+  if section + 1 < section_count { @slopes[section + 1].drop -= meters }
+}
+
 pub data Scene {
   course: Course,
   yours: Track,
@@ -56,6 +62,22 @@ pub fn Scene.trail(edit self, earlier: Scene, elapsed_ms: F64) {
   @rivals.trail(earlier.rivals, lag)
 }
 
+// Eases the rails a few pixels apart at each joint where they'd meet. Between two joints they then
+// run side by side, or cross cleanly.
+pub fn Scene.part_rails(edit self, camera: Camera) {
+  // In a small picture, a wider gap could make a drop of 1 m seem to climb.
+  least_gap = min(8.0, 1.25 * camera.pixels_per_meter)
+  for section in 0..section_count {
+    joint = F64(section + 1)
+    gap = camera.on_track(@yours, joint).y - camera.far_lane().on_track(@rivals, joint).y
+    if gap.abs() >= least_gap { continue }
+    wanted = if gap < 0.0 { -least_gap } else { least_gap }
+    meters = (wanted - gap) / 2.0 / camera.pixels_per_meter
+    @yours.lower_end(section, meters)
+    @rivals.lower_end(section, -meters)
+  }
+}
+
 pub data Camera { width: F64, top: F64, pixels_per_meter: F64 }
 
 // Heights are scaled so that the deepest track fits.
@@ -66,7 +88,7 @@ pub fn Scene.camera(self, width: F64, height: F64) -> Camera {
   Camera { width, top: headroom, pixels_per_meter: (height - headroom - footroom) / depth }
 }
 
-// The rival's lane is behind yours and looks a little higher, so neither hides the other.
+// The rival's lane is behind yours and looks a little higher, so equal ramps both show.
 pub fn Camera.far_lane(self) -> Camera { Camera { ..self, top: @top - 18.0 } }
 
 pub fn Camera.point(self, along: F64, depth: F64) -> Point {

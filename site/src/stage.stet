@@ -71,14 +71,15 @@ fn current_scene() -> Scene {
   }
 }
 
-fn paint(canvas: Painter, shown: Scene) {
+fn paint(canvas: Painter, take shown: Scene) {
   camera = shown.camera(canvas.width, canvas.height)
+  shown.part_rails(camera)
   scenery.paint(canvas, camera, shown.course)
-  rails.paint_trestles(canvas, camera.far_lane(), shown.rivals, colors.rival)
-  rails.paint_trestles(canvas, camera, shown.yours, colors.you)
+  rails.paint_trestles(canvas, camera.far_lane(), shown.course, shown.rivals, colors.rival)
+  rails.paint_trestles(canvas, camera, shown.course, shown.yours, colors.you)
   if shown.best is some(drops) { rails.paint_outline(canvas, camera, drops) }
-  rails.paint(canvas, camera.far_lane(), shown.course, shown.rivals, colors.rival)
-  rails.paint(canvas, camera, shown.course, shown.yours, colors.you)
+  rails.paint(canvas, camera.far_lane(), shown.rivals, colors.rival)
+  rails.paint(canvas, camera, shown.yours, colors.you)
   paint_balls(canvas, camera, shown)
 }
 
@@ -96,6 +97,7 @@ fn paint_balls(canvas: Painter, camera: Camera, shown: Scene) {
     near.paint_traces(canvas, race.yours, shown.clock_ms)
   }
 
-  far.paint_ball(canvas, shown.race?.rivals, shown.clock_ms)
-  near.paint_ball(canvas, shown.race?.yours, shown.clock_ms)
+  far_ball = far.ball(shown.race?.rivals, shown.clock_ms)
+  near_ball = near.ball(shown.race?.yours, shown.clock_ms)
+  for ball in balls.parted(far_ball, near_ball) { ball.paint(canvas) }
 }

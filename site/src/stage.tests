@@ -25,8 +25,9 @@ test "each ramp is drawn with its own drops" {
   wait(1s)
 
   // Your 5 follows two empty sections, and the rival's 4 follows a 5 and an empty one.
-  expect color_at(tab, 2.5, 3.0 + 3.0 + 2.5) == amber
-  expect color_at(tab, 2.25, 5.0 + 3.0 + 1.0, lift: 18.0) == blue
+  // The rails would meet at the end of section 3, so each gives way by 4 pixels there.
+  expect color_at(tab, 2.5, 3.0 + 3.0 + 2.5, lift: -2.0) == amber
+  expect color_at(tab, 2.25, 5.0 + 3.0 + 1.0, lift: 18.0 + 1.0) == blue
 }
 
 test "pointing at a section previews the roll there, until the pointer leaves" {
@@ -86,4 +87,33 @@ fn has_dotted_line(tab: BrowserTab) -> Bool {
   shares
     .map(share => color_at(tab, 6.0 + share, 19.0 + 3.0 * share, deepest: 29.0))
     .any(color => color.r > 170 and color.g > 170 and color.b > 170)
+}
+
+// How many pixels are amber, and how many blue, in 60 down the picture around this depth.
+fn both_colors(tab: BrowserTab, along: F64, depth: F64, deepest: F64) -> List<Int> {
+  box = tab.bounding_box(css("#stage"))
+  (x, y) = ((0.7 + along) / 9.2 * box.width, 48.0 + depth / deepest * (box.height - 72.0))
+  pixels = List.filled_by(60, i => tab.color_at(css("#stage"), x, y + 10.0 - F64(i)))
+  [amber, blue].map(color => pixels.count(pixel => is_near(pixel, color)))
+}
+
+// A rail's glow tints its neighbor.
+fn is_near(pixel: TestColor, color: TestColor) -> Bool {
+  (pixel.r - color.r).abs() < 40
+    and (pixel.g - color.g).abs() < 40
+    and (pixel.b - color.b).abs() < 40
+}
+
+test "both rails show where the ramps meet" {
+  tab = open_game()
+  play(tab, "132")
+  wait(1s)
+  expect both_colors(tab, 2.5, 9.0, 28.0).all(count => count >= 4)
+}
+
+test "both balls show in full where they finish together" {
+  tab = open_game()
+  if each(false, true) { tab.resize(360, 640) }
+  finish_game(tab, "12345678")
+  expect both_colors(tab, 8.0, 28.0, 29.0).all(count => count >= 14)
 }
