@@ -5,14 +5,12 @@ import ./motion { Leap }
 import ./painter { Painter, Point }
 import ./physics { Run }
 import ./scene { Camera, Track }
-import ./words
 
 const radius = 9.0
 const outline = 1.5
 const flash_every_ms = 250
 
-// A ball's labels go this far below it, or above it if that's negative.
-pub data Lane { camera: Camera, track: Track, color: Color, label_offset: F64 }
+pub data Lane { camera: Camera, track: Track, color: Color }
 
 pub data Ball { center: Point, spin: F64, color: Color }
 
@@ -81,6 +79,4 @@ fn Lane.paint_leap(self, canvas: Painter, leap: Leap) {
 
   canvas.line(arc, colors.slow, width: 2.5)
   canvas.disc(to, 3.5, colors.slow)
-  label_at = from.toward(to, 0.5).moved(-0.4 * @label_offset, @label_offset)
-  canvas.label("−{words.bonus(leap.bonus_ms)}", label_at, @color, size: 12)
 }

@@ -1,12 +1,13 @@
 // The canvas that shows the two ramps.
 import browser
 import ./balls { Lane }
+import ./bonus_labels
 import ./colors
 import ./columns
 import ./painter { Extent, Painter }
 import ./playback
 import ./rails
-import ./scene { Camera, Scene, Track }
+import ./scene { Scene, Track }
 import ./scenery
 import ./session
 
@@ -74,27 +75,22 @@ fn current_scene() -> Scene {
 fn paint(canvas: Painter, take shown: Scene) {
   camera = shown.camera(canvas.width, canvas.height)
   shown.part_rails(camera)
+  far = Lane { camera: camera.far_lane(), track: shown.rivals, color: colors.rival }
+  near = Lane { camera, track: shown.yours, color: colors.you }
+
   scenery.paint(canvas, camera, shown.course)
   rails.paint_trestles(canvas, camera.far_lane(), shown.course, shown.rivals, colors.rival)
   rails.paint_trestles(canvas, camera, shown.course, shown.yours, colors.you)
   if shown.best is some(drops) { rails.paint_outline(canvas, camera, drops) }
-  rails.paint(canvas, camera.far_lane(), shown.rivals, colors.rival)
-  rails.paint(canvas, camera, shown.yours, colors.you)
-  paint_balls(canvas, camera, shown)
-}
-
-fn paint_balls(canvas: Painter, camera: Camera, shown: Scene) {
-  far = Lane {
-    camera: camera.far_lane(),
-    track: shown.rivals,
-    color: colors.rival,
-    label_offset: -30.0,
-  }
-
-  near = Lane { camera, track: shown.yours, color: colors.you, label_offset: 40.0 }
   if shown.race is some(race) {
     far.paint_traces(canvas, race.rivals, shown.clock_ms)
     near.paint_traces(canvas, race.yours, shown.clock_ms)
+  }
+
+  rails.paint(canvas, camera.far_lane(), shown.rivals, colors.rival)
+  rails.paint(canvas, camera, shown.yours, colors.you)
+  for label in bonus_labels.laid_out(shown, camera) {
+    if label.leap.clock_ms <= shown.clock_ms { label.paint(canvas) }
   }
 
   far_ball = far.ball(shown.race?.rivals, shown.clock_ms)
