@@ -3,6 +3,7 @@ import ./die { Die }
 import ./physics { Run }
 import ./playback
 import ./race { Race }
+import ./roll_list { RollList }
 import ./session
 import ./words
 
@@ -30,6 +31,7 @@ pub view RacePanel(shown: Race) {
     <div class="clock rival"><Stopwatch owner={opponent.title} run={shown.rivals}/></div>
   </div>
   if playback.has_result {
+    <RollList/>
     <Hindsight your_ms={shown.yours.total_ms()}/>
     <Afterward/>
   } else {

@@ -10,6 +10,11 @@ pub type Section = Int where 0 <= it < section_count
 pub type Move = place(Section) | discard
 pub Move is Json
 
+// A move is written as its section's number, or as D.
+pub fn Move.symbol(self) -> Char {
+  if self is :place(section) { Char('1' + u8(section)) } else { 'D' }
+}
+
 // The drops of a finished ramp, from the start to the finish.
 pub type Drops = List<Face> where it.size == section_count
 
