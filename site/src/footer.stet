@@ -8,7 +8,7 @@ pub view Footer() {
 
   <footer>
     <span class="record">
-      "Against {session.current.rival.title}: {tally.won} won, {tally.lost} lost"
+      "Against {session.current.rival.title()}: {tally.won} won, {tally.lost} lost"
       if tally.tied > 0 { ", {tally.tied} tied" }
     </span>
     <button class="link" on.click={await copy_link()}>
@@ -19,7 +19,7 @@ pub view Footer() {
 }
 
 fn copy_link() {
-  link = "{window.origin}/?game={session.number}&rival={session.current.rival.name}"
+  link = "{window.origin}/?game={session.number}&rival={session.computer_rival.name}"
   if await Clipboard.write(link) {
     toasts.show("Link copied. It deals the same course and rolls.", kind: :success)
   } else {

@@ -1,11 +1,14 @@
 // A game between you and the rival. Each turn, one roll goes to both of you. A player whose ramp is
 // already full still gets the roll, and spends a spare discard on it.
 import ./deal { Rolls, roll_count }
+import ./friend { Plan }
+import ./opponent { Opponent }
 import ./physics { Course }
 import ./race { Race }
 import ./ramp { Face, Move, Ramp, section_count }
-import ./rival { Forecast, Rival }
+import ./rival { Forecast }
 
+// A friend's turn has no forecasts.
 pub data Turn { roll: Face, your_move: Move, rivals_move: Move, forecasts: List<Forecast> }
 
 // How much slower the rival expected this move to be than the one that it made, if it tried it.
@@ -18,7 +21,7 @@ pub fn Turn.cost_ms(self, move: Move) -> Int? {
 // `rolls` is private, so no other file can look ahead in it.
 pub type Game {
   pub readonly course: Course,
-  pub readonly rival: Rival,
+  pub readonly rival: Opponent,
   pub readonly yours: Ramp,
   pub readonly rivals: Ramp,
   pub readonly turns: List<Turn>,
@@ -33,11 +36,11 @@ pub type Game {
   claim @turns.size <= roll_count
   claim every i in 0..@turns.size { @turns[i].roll == @rolls[i] }
 
-pub fn Game.new(course: Course, rolls: Rolls, opponent: Rival) -> Game {
-  claim result.course == course and result.rolls == rolls and result.rival == opponent
+pub fn Game.new(course: Course, rolls: Rolls, second: Opponent) -> Game {
+  claim result.course == course and result.rolls == rolls and result.rival == second
   claim result.turns.is_empty()
 
-  Game { course, rival: opponent, yours: Ramp(), rivals: Ramp(), turns: [], rolls }
+  Game { course, rival: second, yours: Ramp(), rivals: Ramp(), turns: [], rolls }
 }
 
 pub fn Game.is_built(self) -> Bool { @yours.is_full() and @rivals.is_full() }
@@ -72,10 +75,15 @@ pub fn Game.play(edit self, your_move: Move) -> Bool {
       and @rivals == (old @rivals).after(turn.roll, turn.rivals_move)
   }
 
-  // The rival forecasts this roll on its own ramp, and plays a move that no other forecast beats.
+  // The computer forecasts this roll on its own ramp, and plays a move that no other forecast
+  // beats. A friend does what they did with this roll.
   claim if result and @turns.last() is some(turn) {
-    turn.forecasts == @rival.forecasts(@course, old @rivals, turn.roll)
-      and rival.is_fastest(turn.rivals_move, turn.forecasts)
+    match @rival {
+      :computer(level) => turn.forecasts == level.forecasts(@course, old @rivals, turn.roll)
+        and rival.is_fastest(turn.rivals_move, turn.forecasts)
+      :friend(sender) =>
+        turn.forecasts.is_empty() and turn.rivals_move == sender.plan[old @turns.size]
+    }
   }
 
   // A placed number never moves.
@@ -84,13 +92,26 @@ pub fn Game.play(edit self, your_move: Move) -> Bool {
   roll = @roll() else return false
   if not @yours.allows(your_move) { return false }
 
-  forecasts = @rival.forecasts(@course, @rivals, roll)
-  rivals_move = rival.choose(forecasts)
+  forecasts: List<Forecast> = match @rival {
+    :computer(level) => level.forecasts(@course, @rivals, roll)
+    :friend(_) => []
+  }
+
+  rivals_move = match @rival {
+    :computer(_) => rival.choose(forecasts)
+    :friend(sender) => sender.plan[@turns.size]
+  }
+
   @yours.play(roll, your_move)
   @rivals.play(roll, rivals_move)
   @turns.push(Turn { roll, your_move, rivals_move, forecasts })
   true
 }
+
+pub fn Game.your_moves(self) -> List<Move> { @turns.map(turn => turn.your_move) }
+
+// What a friend needs to race your ramp, once it's full.
+pub fn Game.your_plan(self) -> Plan? { friend.plan_of(@your_moves()) }
 
 // The race, once both ramps are full.
 pub fn Game.race(self) -> Race? {

@@ -1,6 +1,9 @@
 import ./deal { GameNumber }
+import ./friend { any_plan, friend_called }
 
-fn dealt(number: GameNumber) -> Game { Game(deal.course(number), deal.rolls(number), :galileo) }
+fn dealt(number: GameNumber) -> Game {
+  Game(deal.course(number), deal.rolls(number), :computer(:galileo))
+}
 
 test "any way of playing ends in a race within ten rolls" (number: GameNumber, picks: [u8; 10]) {
   var game = dealt(number)
@@ -29,4 +32,30 @@ test "copying the rival's moves ties the race" (number: GameNumber) {
   }
 
   expect game.race()?.outcome() == some(:tied)
+}
+
+fn played(number: GameNumber, second: Opponent, plan: Plan) -> Game {
+  var game = Game(deal.course(number), deal.rolls(number), second)
+  for move in plan {
+    if not game.is_built() { expect game.play(move) }
+  }
+
+  game
+}
+
+test "a friend's ramp is the one that they built, and races the same from either side" (
+  number: GameNumber,
+  first_seed: Int,
+  second_seed: Int,
+) {
+  sent = played(number, :computer(:galileo), any_plan(first_seed))
+  ann = friend_called("Ann", sent.your_plan() else panic("her ramp is full"))
+  answered = played(number, :friend(ann), any_plan(second_seed))
+  expect answered.rivals.sections == sent.yours.sections
+  expect answered.race()?.rivals == sent.race()?.yours and answered.race() is not none
+
+  bob = friend_called("Bob", answered.your_plan() else panic("his ramp is full"))
+  returned = played(number, :friend(bob), ann.plan)
+  expect returned.race()?.yours == answered.race()?.rivals
+  expect returned.race()?.rivals == answered.race()?.yours
 }

@@ -24,7 +24,7 @@ pub view Graph(shown: Race) {
         <span class="wide-only">" · the lead, and your gain in each section"</span>
       </span>
       <span class="you">"▲ You ahead"</span>
-      <span class="rival">"▼ {session.current.rival.title} ahead"</span>
+      <span class="rival">"▼ {session.current.rival.title()} ahead"</span>
     </figcaption>
     <canvas
       id="graph"

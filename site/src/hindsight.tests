@@ -29,7 +29,7 @@ test "ten equal rolls make just one ramp" {
 test "a player who knew the rolls could have built it in a real game" {
   number = each(1..=20)
   best = fastest_ramp(deal.course(number), deal.rolls(number))
-  var played = Game(deal.course(number), deal.rolls(number), :galileo)
+  var played = Game(deal.course(number), deal.rolls(number), :computer(:galileo))
   while played.roll() is some(roll) {
     fitting = played.yours.legal_moves().first_where(move => move is :place(i) and best[i] == roll)
     expect played.play(fitting else Move.discard)

@@ -30,6 +30,6 @@ pub fn press(event: KeyEvent) {
   shortcut = @listener.press(event, @commands) else return
   match shortcut {
     :play(move) => session.play_by_key(event, move)
-    :new_game => if not event.repeat { top_bar.ask_for_new_game(session.current.rival) }
+    :new_game => if not event.repeat { top_bar.ask_for_new_game(session.computer_rival) }
   }
 }

@@ -46,8 +46,10 @@ pub fn finish_game(tab: BrowserTab, moves: Str) {
 // Each roll in the result's list, and then what's under it, as in "5 1 D".
 pub fn listed_rolls(tab: BrowserTab) -> Text {
   under = tab.texts(css(".rolls li"))
-  List.filled_by(under.size, i => {
-    face = tab.name_of(css(".rolls li:nth-child({i + 1}) svg"))
-    "{face} {under[i]}"
-  }).join(", ")
+  List
+    .filled_by(under.size, i => {
+      face = tab.name_of(css(".rolls li:nth-child({i + 1}) svg"))
+      "{face} {under[i]}"
+    })
+    .join(", ")
 }

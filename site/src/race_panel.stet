@@ -28,7 +28,7 @@ pub view RacePanel(shown: Race) {
   </div>
   <div class="clocks">
     <div class="clock you"><Stopwatch owner="You" run={shown.yours}/></div>
-    <div class="clock rival"><Stopwatch owner={opponent.title} run={shown.rivals}/></div>
+    <div class="clock rival"><Stopwatch owner={opponent.title()} run={shown.rivals}/></div>
   </div>
   if playback.has_result {
     <RollList/>
@@ -81,7 +81,7 @@ view Afterward() {
       />
     </div>
     <button on.click={session.retry()}>"Retry these rolls"</button>
-    <button class="primary" on.click={session.start_new(session.current.rival)}>
+    <button class="primary" on.click={session.start_new(session.computer_rival)}>
       "Play new rolls"
     </button>
   </div>

@@ -1,8 +1,8 @@
-// Your results against each rival.
+// Your results against each computer rival, and against friends.
 import json { Json }
 import ./deal { GameNumber }
+import ./opponent { Opponent }
 import ./race { Outcome }
-import ./rival { Rival }
 
 const games_remembered = 200
 
@@ -12,24 +12,33 @@ pub Tally is Json
 pub data Record { tallies: Map<Text, Tally> = Map(), recent_games: List<GameNumber> = [] }
 pub Record is Json
 
-pub fn Record.against(self, opponent: Rival) -> Tally { @tallies.get(opponent.name) else Tally {} }
+// A friend's name is left out, so one who's called Newton doesn't share the computer's tally.
+fn tally_name(rival: Opponent) -> Str {
+  if rival is :computer(level) { level.name } else { "friends" }
+}
+
+pub fn Record.against(self, rival: Opponent) -> Tally {
+  @tallies.get(tally_name(rival)) else Tally {}
+}
 
 // Only your first race with a game's rolls counts, since after that you know them.
-pub fn Record.add(edit self, number: GameNumber, opponent: Rival, outcome: Outcome) {
+pub fn Record.add(edit self, number: GameNumber, rival: Opponent, outcome: Outcome) {
   spec earlier = old @recent_games
   spec is_first = not earlier.has(number)
   claim if not is_first { identical(self, old self) }
 
-  // A first race adds one to its own column, and only against its own rival.
+  // A first race adds one to its own column, and only against its own rival. Friends count as one.
   claim if is_first {
-    (before, after) = ((old self).against(opponent), @against(opponent))
+    (before, after) = ((old self).against(rival), @against(rival))
     after.won == before.won + Int(outcome == :won)
       and after.lost == before.lost + Int(outcome == :lost)
       and after.tied == before.tied + Int(outcome == :tied)
   }
 
-  claim every other: Rival {
-    other == opponent or @against(other) == (old self).against(other)
+  claim every other: Opponent {
+    other == rival
+      or (other is :friend(_) and rival is :friend(_))
+      or @against(other) == (old self).against(other)
   }
 
   // It remembers this game and the 199 before it, and never grows past that.
@@ -42,7 +51,7 @@ pub fn Record.add(edit self, number: GameNumber, opponent: Rival, outcome: Outco
   if @recent_games.size >= games_remembered { _ = @recent_games.remove(0) }
   @recent_games.push(number)
 
-  edit tally = @tallies.get_or_insert(opponent.name, Tally {})
+  edit tally = @tallies.get_or_insert(tally_name(rival), Tally {})
   match outcome {
     :won => tally.won += 1
     :lost => tally.lost += 1

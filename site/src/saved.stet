@@ -4,6 +4,7 @@ import router
 import storage
 import ./deal { GameNumber }
 import ./game { Game }
+import ./opponent { Opponent }
 import ./race { Outcome }
 import ./ramp { Move }
 import ./record { Record, Tally }
@@ -28,7 +29,7 @@ pub fn Progress.replayed(self) -> Game {
   claim terminates
 
   // It's the same game, with your moves in their order, as far as the first that isn't allowed.
-  claim result.course == deal.course(@number) and result.rival == @rival
+  claim result.course == deal.course(@number) and result.rival == :computer(@rival)
   claim result.turns.size <= @moves.size
   claim every i in 0..result.turns.size {
     result.turns[i].your_move == @moves[i] and result.turns[i].roll == deal.rolls(@number)[i]
@@ -38,7 +39,7 @@ pub fn Progress.replayed(self) -> Game {
     result.is_built() or not result.yours.allows(next)
   }
 
-  var restored = Game(deal.course(@number), deal.rolls(@number), @rival)
+  var restored = Game(deal.course(@number), deal.rolls(@number), :computer(@rival))
   for move in @moves {
     if not restored.play(move) { break }
   }
@@ -59,13 +60,14 @@ live rival_slot = storage.slot("rival", Rival.galileo)
 live record_slot = storage.slot("record", Record {})
 
 pub live results = @record_slot.value
+pub live preferred_rival = @rival_slot.value
 
 pub fn keep(take progress: Progress) { @game_slot.set(progress) }
 
 pub fn prefer(opponent: Rival) { @rival_slot.set(opponent) }
 
-pub fn add_result(number: GameNumber, opponent: Rival, outcome: Outcome) {
-  @record_slot.change(it => it.add(number, opponent, outcome))
+pub fn add_result(number: GameNumber, rival: Opponent, outcome: Outcome) {
+  @record_slot.change(it => it.add(number, rival, outcome))
 }
 
 pub fn random_game(opponent: Rival) -> Progress {

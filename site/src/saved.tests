@@ -128,7 +128,7 @@ test "whatever interrupts a race, the record changes just when its result is sho
   set_time_limit(120s)
   tab = open_game()
   var earlier = Record {}
-  earlier.add(1, :bernoulli, :lost)
+  earlier.add(1, :computer(:bernoulli), :lost)
   tab.store(:local, "record", json.encode(earlier))
   (moves, counted) = each((winning_moves, "1 won, 1 lost"), (losing_moves, "0 won, 2 lost"))
   play(tab, moves)

@@ -20,11 +20,14 @@ var aims: List<Aim> = []
 
 pub live number = @opening.number
 
-live progress = Progress {
-  ..@opening,
-  moves: @current.turns.map(turn => turn.your_move),
-  held_tally: @held_tally,
+// Who new rolls are played against.
+pub live computer_rival = if @current.rival is :computer(level) {
+  level
+} else {
+  saved.preferred_rival
 }
+
+live progress = Progress { ..@opening, moves: @current.your_moves(), held_tally: @held_tally }
 
 pub live race = @current.race()
 pub live is_unfinished = not @current.turns.is_empty() and not @current.is_built()
@@ -105,7 +108,7 @@ pub fn start_new(opponent: Rival) {
   start(saved.random_game(opponent))
 }
 
-pub fn retry() { start(Progress { number: @number, rival: @current.rival }) }
+pub fn retry() { start(Progress { number: @number, rival: @computer_rival }) }
 
 pub fn start(next: Progress) {
   @tally_before_race = next.held_tally

@@ -17,8 +17,8 @@ pub view Slots() {
     <span class="owner">"You"</span>
     for section in 0..section_count { <YourSlot section={section}/> }
   </div>
-  <div class="sections rival" role="group" aria-label="{session.current.rival.title}'s ramp">
-    <span class="owner">{session.current.rival.title}</span>
+  <div class="sections rival" role="group" aria-label="{session.current.rival.title()}'s ramp">
+    <span class="owner">{session.current.rival.title()}</span>
     for section in 0..section_count { <RivalSlot section={section}/> }
   </div>
 }

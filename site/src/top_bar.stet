@@ -27,16 +27,17 @@ pub view TopBar() {
     </button>
     <div class="segmented" role="group" aria-label="Your rival">
       for opponent in Rival.all {
+        is_playing = session.current.rival == :computer(opponent)
         <button
-          aria-pressed={opponent == session.current.rival}
+          aria-pressed={is_playing}
           data-tip="Tries each move against {opponent.futures.with_noun("future", "futures")}"
-          on.click={if opponent != session.current.rival { ask_for_new_game(opponent) }}
+          on.click={if not is_playing { ask_for_new_game(opponent) }}
         >
           "{opponent.title} "<small>{opponent.level}</small>
         </button>
       }
     </div>
-    <button on.click={ask_for_new_game(session.current.rival)}>"New game"</button>
+    <button on.click={ask_for_new_game(session.computer_rival)}>"New game"</button>
   </header>
   if @shows_help { <Help on.close={@shows_help = false}/> }
   <dialog.ConfirmDialog/>
@@ -51,7 +52,7 @@ pub action ask_for_new_game(opponent: Rival) {
 
 task follow_link {
   linked = saved.linked_game() else return
-  if linked.number == session.number and linked.rival == session.current.rival { return }
+  if linked.number == session.number and session.current.rival == :computer(linked.rival) { return }
 
   if await may_leave(detail: "The link is to game {linked.number}, against {linked.rival.title}.") {
     session.start(linked)

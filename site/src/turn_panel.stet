@@ -25,7 +25,7 @@ pub view TurnPanel() {
   </div>
   <div class="discards">
     <div class="you"><Discards owner="Your" built={game.yours}/></div>
-    <div class="rival"><Discards owner="{game.rival.title}'s" built={game.rivals}/></div>
+    <div class="rival"><Discards owner="{game.rival.title()}'s" built={game.rivals}/></div>
   </div>
   <p class="news" role="status">
     if game.turns.last() is some(turn) {
@@ -34,7 +34,7 @@ pub view TurnPanel() {
         <small>"Its row shows how much slower the others looked."</small>
       }
     } else {
-      "{game.rival.title} gets the same rolls as you. Fill all eight sections, and the balls race. "
+      "{game.rival.title()} gets the same rolls as you. Fill all eight sections, and the balls race. "
       "A steep drop early gives speed that lasts."
     }
   </p>

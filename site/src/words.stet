@@ -1,10 +1,10 @@
 // How the page puts its numbers and events into words.
 import ./game { Turn }
 import ./lead
+import ./opponent { Opponent }
 import ./physics { Course, Crossing, Energy, Run, Surface }
 import ./race { Race }
 import ./ramp { Drops, Section }
-import ./rival { Rival }
 
 pub fn seconds(ms: Int) -> Text { "{(F64(ms) / 1000.0).to_fixed(3)} s" }
 
@@ -23,27 +23,28 @@ pub fn speed(energy: Energy) -> Text {
   "{tenths / 10}.{tenths % 10}"
 }
 
-pub fn rivals_move(opponent: Rival, turn: Turn) -> Text {
+pub fn rivals_move(rival: Opponent, turn: Turn) -> Text {
   deed = match turn.rivals_move {
     :place(section) => "put the {turn.roll} in section {section + 1}"
     :discard => "discarded the {turn.roll}"
   }
 
-  if turn.forecasts.size == 1 { return "{opponent.title} had no choice, and {deed}." }
-  futures = opponent.futures.with_noun("future", "futures")
-  "{opponent.title} tried {turn.forecasts.size} moves against {futures}, and {deed}."
+  :computer(level) = rival else return "{rival.title()} {deed}."
+  if turn.forecasts.size == 1 { return "{level.title} had no choice, and {deed}." }
+  futures = level.futures.with_noun("future", "futures")
+  "{level.title} tried {turn.forecasts.size} moves against {futures}, and {deed}."
 }
 
-pub fn verdict(opponent: Rival, finished: Race) -> Text {
+pub fn verdict(rival: Opponent, finished: Race) -> Text {
   match finished.outcome() {
     :won => "You win by {seconds(finished.lead_ms())}"
-    :lost => "{opponent.title} wins by {seconds(-finished.lead_ms())}"
+    :lost => "{rival.title()} wins by {seconds(-finished.lead_ms())}"
     :tied => "A dead heat"
   }
 }
 
 // Says where the race was won, and how.
-pub fn story(opponent: Rival, finished: Race) -> Text {
+pub fn story(rival: Opponent, finished: Race) -> Text {
   claim never panics
 
   if finished.yours == finished.rivals { return "Identical ramps always tie." }
@@ -52,16 +53,16 @@ pub fn story(opponent: Rival, finished: Race) -> Text {
   if finished.outcome() == :won {
     winners_story("You", finished.course, finished.yours, finished.rivals, section)
   } else {
-    winners_story(opponent.title, finished.course, finished.rivals, finished.yours, section)
+    winners_story(rival.title(), finished.course, finished.rivals, finished.yours, section)
   }
 }
 
 // Ramps are called identical just when they are, and any other tie is said to be between two that
 // differ.
-pub proof fn ties_are_told_apart(opponent: Rival, course: Course, yours: Drops, rivals: Drops) {
+pub proof fn ties_are_told_apart(rival: Opponent, course: Course, yours: Drops, rivals: Drops) {
   spec finished = Race(course, yours, rivals)
-  claim (story(opponent, finished) == "Identical ramps always tie.") == (yours == rivals)
-  claim (story(opponent, finished) == "The ramps differ, but not by a millisecond.")
+  claim (story(rival, finished) == "Identical ramps always tie.") == (yours == rivals)
+  claim (story(rival, finished) == "The ramps differ, but not by a millisecond.")
     == (yours != rivals and finished.outcome() == :tied)
 }
 

@@ -1,0 +1,25 @@
+// A person who has already built their ramp, and whose moves are played back.
+import json { Json }
+import ./deal { roll_count }
+import ./ramp { Move, max_discards, section_count }
+
+// A move for each of the ten rolls. It fills every section once, and discards the other two.
+pub type Plan = List<Move> where keeps_the_rules(it)
+
+fn keeps_the_rules(moves: [Move]) -> Bool {
+  for section in 0..section_count {
+    if moves.count(move => move == :place(section)) != 1 { return false }
+  }
+
+  moves.size == roll_count and moves.count(move => move == :discard) == max_discards
+}
+
+// Spare discards take any rolls that the player never saw. This is none if the moves break a rule,
+// or leave the ramp unfinished.
+pub fn plan_of(moves: [Move]) -> Plan? {
+  if moves.size > roll_count { return none }
+  Plan.of(moves + List.filled(roll_count - moves.size, Move.discard))
+}
+
+pub data Friend { name: Text, plan: Plan, had_seen_rolls: Bool }
+pub Friend is Json
