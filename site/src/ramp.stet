@@ -11,8 +11,12 @@ pub type Move = place(Section) | discard
 pub Move is Json
 
 // A move is written as its section's number, or as D.
-pub fn Move.symbol(self) -> Char {
-  if self is :place(section) { Char('1' + u8(section)) } else { 'D' }
+pub fn Move.symbol(self) -> u8 {
+  if self is :place(section) { '1' + u8(section) } else { 'D' }
+}
+
+pub fn Move.from_symbol(symbol: u8) -> Move? {
+  if symbol == 'D' { :discard } else { :place(try Section.of(Int(symbol) - '1')) }
 }
 
 // The drops of a finished ramp, from the start to the finish.

@@ -34,5 +34,5 @@ pub view RollList() {
 view Choice(player: Str, move: Move) {
   deed = if move is :place(section) { "section {section + 1}" } else { "discarded" }
 
-  <b role="img" aria-label="{player}: {deed}">"{move.symbol()}"</b>
+  <b role="img" aria-label="{player}: {deed}">"{Char(move.symbol())}"</b>
 }
