@@ -5,10 +5,11 @@ import ./session
 
 pub view Footer() {
   tally = session.shown_tally
+  rivals = if session.current.rival is :computer(level) { level.title } else { "friends" }
 
   <footer>
     <span class="record">
-      "Against {session.current.rival.title()}: {tally.won} won, {tally.lost} lost"
+      "Against {rivals}: {tally.won} won, {tally.lost} lost"
       if tally.tied > 0 { ", {tally.tied} tied" }
     </span>
     <button class="link" on.click={await copy_link()}>

@@ -9,6 +9,9 @@ import ./ramp { Move }
 // A result is a challenge that has been answered.
 pub data Link { number: GameNumber, challenger: Friend, answer: Friend? = none }
 
+// The code's name in the address is one letter, so a link can't be cut short in the middle of it.
+pub const parameter = "f"
+
 pub const unnamed_challenger = "Challenger"
 pub const unnamed_answerer = "Friend"
 

@@ -1,16 +1,21 @@
 // Helpers for the page's tests.
 import test_tabs { BrowserTab, TestColor, css, open_tab, wait }
+import ./links { challenge_code }
 
 pub const amber = TestColor { r: 255, g: 184, b: 77, a: 255 }
 pub const blue = TestColor { r: 92, g: 211, b: 255, a: 255 }
 
 // Game 3 rolls 5, 4, 2, 4, 3, 3, 2, 5, 6 and 2. Sections 4 and 6 are rough, and sections 2 and 5
 // pay 0.2 s each, with limits of 12 and 13 m/s.
-pub fn open_game() -> BrowserTab {
-  tab = open_tab("/?game=3&rival=bernoulli")
+pub fn open_game() -> BrowserTab { open_link("/?game=3&rival=bernoulli") }
+
+pub fn open_link(address: Str, browser: Str = "tab") -> BrowserTab {
+  tab = open_tab(address, browser: browser)
   tab.set_frame_rate(5)
   tab
 }
+
+pub fn challenge(name: Str, moves: Str) -> Text { "/?f={challenge_code(name, moves)}" }
 
 // The times are from a separate calculation in floating point. Bernoulli builds 56432432, which
 // takes 4.512 s and earns no bonus.

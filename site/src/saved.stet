@@ -3,7 +3,9 @@ import json { Json }
 import router
 import storage
 import ./deal { GameNumber }
+import ./friend { Friend }
 import ./game { Game }
+import ./links
 import ./opponent { Opponent }
 import ./race { Outcome }
 import ./ramp { Move }
@@ -19,9 +21,20 @@ pub data Progress {
 
   // Your record from before this game, while its race is counted but its result hasn't been seen.
   held_tally: Tally? = none,
+
+  // The friend who plays in the rival's place.
+  challenger: Friend? = none,
 }
 
 pub Progress is Json
+
+pub fn Progress.opponent(self) -> Opponent {
+  if @challenger is some(sender) { :friend(sender) } else { :computer(@rival) }
+}
+
+pub fn Progress.is_same_game(self, other: Progress) -> Bool {
+  @number == other.number and @opponent() == other.opponent()
+}
 
 pub fn Progress.replayed(self) -> Game {
   // A save may have been edited by hand.
@@ -29,7 +42,13 @@ pub fn Progress.replayed(self) -> Game {
   claim terminates
 
   // It's the same game, with your moves in their order, as far as the first that isn't allowed.
-  claim result.course == deal.course(@number) and result.rival == :computer(@rival)
+  claim result.course == deal.course(@number)
+  claim if @challenger is some(sender) {
+    result.rival == :friend(sender)
+  } else {
+    result.rival == :computer(@rival)
+  }
+
   claim result.turns.size <= @moves.size
   claim every i in 0..result.turns.size {
     result.turns[i].your_move == @moves[i] and result.turns[i].roll == deal.rolls(@number)[i]
@@ -39,7 +58,7 @@ pub fn Progress.replayed(self) -> Game {
     result.is_built() or not result.yours.allows(next)
   }
 
-  var restored = Game(deal.course(@number), deal.rolls(@number), :computer(@rival))
+  var restored = Game(deal.course(@number), deal.rolls(@number), @opponent())
   for move in @moves {
     if not restored.play(move) { break }
   }
@@ -79,7 +98,16 @@ pub fn opening_game() -> Progress {
   @game_slot.value else linked_game() else random_game(@rival_slot.value)
 }
 
+pub fn has_damaged_link() -> Bool {
+  router.query(links.parameter) is not none and linked_game() is none
+}
+
 pub fn linked_game() -> Progress? {
+  if router.query(links.parameter) is some(code) {
+    link = try links.read_code(code)
+    return Progress { number: link.number, rival: @rival_slot.value, challenger: link.challenger }
+  }
+
   digits = try router.query("game")
   number = try GameNumber.of(try digits.to_int())
   named_rival = Rival.from_name(router.query("rival") else "")

@@ -212,3 +212,16 @@ test "a copied link gives a friend the same course, rolls and rival" {
   expect row(friends, "you") == row(yours, "you") and row(friends, "rival") == row(yours, "rival")
   expect friends.has_text(css(".news"), "Newton")
 }
+
+test "a game and a record that were saved before friends could play still open" {
+  tab = open_game()
+  tab.store(:tab, "game", `{"number":3,"rival":"newton","moves":[{"place":7},"discard"]}`)
+  tab.store(
+    :local,
+    "record",
+    `{"tallies":{"newton":{"won":2,"lost":1,"tied":0}},"recent_games":[7,8,9]}`,
+  )
+  tab.visit("/")
+  expect row(tab, "you") == ".......5" and tab.is_visible("Roll 3 is a 2")
+  expect tab.is_visible("Against Newton: 2 won, 1 lost")
+}

@@ -108,7 +108,9 @@ pub fn start_new(opponent: Rival) {
   start(saved.random_game(opponent))
 }
 
-pub fn retry() { start(Progress { number: @number, rival: @computer_rival }) }
+pub fn is_showing(linked: Progress) -> Bool { @opening.is_same_game(linked) }
+
+pub fn retry() { start(Progress { number: @number, rival: @computer_rival, challenger: @opening.challenger }) }
 
 pub fn start(next: Progress) {
   @tally_before_race = next.held_tally

@@ -1,6 +1,7 @@
 import icons { Icon }
 import router
 import widgets/dialog
+import widgets/toasts
 import widgets/tooltips
 import ./bells
 import ./help { Help }
@@ -51,10 +52,16 @@ pub action ask_for_new_game(opponent: Rival) {
 }
 
 task follow_link {
-  linked = saved.linked_game() else return
-  if linked.number == session.number and session.current.rival == :computer(linked.rival) { return }
+  if saved.has_damaged_link() {
+    toasts.show("This link is damaged", kind: :error, duration: 0s)
+    router.replace("/")
+    return
+  }
 
-  if await may_leave(detail: "The link is to game {linked.number}, against {linked.rival.title}.") {
+  linked = saved.linked_game() else return
+  if session.is_showing(linked) { return }
+
+  if await may_leave(detail: "The link is to game {linked.number}, against {linked.opponent().title()}.") {
     session.start(linked)
   } else {
     // Otherwise a reload would ask again.

@@ -30,7 +30,7 @@ pub view TurnPanel() {
   <p class="news" role="status">
     if game.turns.last() is some(turn) {
       <span>{words.rivals_move(game.rival, turn)}</span>
-      if not game.rivals.is_full() {
+      if game.rival is :computer(_) and not game.rivals.is_full() {
         <small>"Its row shows how much slower the others looked."</small>
       }
     } else {

@@ -1,0 +1,116 @@
+// Playing a friend's challenge on the page.
+import test_tabs { css, wait }
+import ./playing {
+  challenge, finish_game, listed_rolls, losing_moves, open_game, open_link, play, row,
+  winning_moves,
+}
+
+with test_tabs
+
+test "a friend's moves appear roll by roll, through a reload and their link again" {
+  set_time_limit(120s)
+  link = challenge("Ann", winning_moves)
+  bob = open_link(link)
+  expect bob.is_visible("Roll 1 is a 5") and row(bob, "rival") == "........"
+  play(bob, "321")
+  expect row(bob, "rival") == "524....."
+    and bob.texts(css(".news")) == ["Ann put the 2 in section 2."]
+  bob.reload()
+  expect row(bob, "rival") == "524....."
+  bob.visit(link)
+  expect row(bob, "rival") == "524....." and not bob.is_visible("Keep playing")
+
+  finish_game(bob, "45678")
+  expect bob.texts(css("h2, .clock b, .clock strong, .record"))
+    == ["Ann wins by 0.826 s", "You", "5.110 s", "Ann", "4.284 s", "Against friends: 0 won, 1 lost"]
+  expect listed_rolls(bob) == "5 3 1, 4 2 3, 2 1 2, 4 4 6, 3 5 7, 3 6 8, 2 7 4, 5 8 D, 6 D D, 2 D 5"
+  bob.click("Bernoulli fair")
+  expect bob.texts(css(".record")) == ["Against Bernoulli: 0 won, 0 lost"]
+}
+
+test "two challenges look the same until you've played the roll where they differ" {
+  set_time_limit(120s)
+  first = open_link(challenge("Ann", "1326784dd5"), browser: "first")
+  second = open_link(challenge("Ann", "13245678"), browser: "second")
+  for move in ["8", "d", "1", "2"] {
+    expect first.texts(css("main")) == second.texts(css("main"))
+      and row(first, "rival") == row(second, "rival")
+    play(first, move)
+    play(second, move)
+  }
+
+  expect row(first, "rival") == "524..4.." and row(second, "rival") == "5244...."
+}
+
+test "a friend who's called Newton has no forecasts, and no share in the computer's tally" {
+  set_time_limit(120s)
+  bob = open_link(challenge("Newton", winning_moves))
+  for move in "1623784dd5".chars {
+    play(bob, "{move}")
+    expect bob.count(css(".cost, .segmented [aria-pressed=true]")) == 0
+    expect ["future", "tried", "slower"].all(word => not bob.has_text(css("main"), word))
+  }
+
+  bob.click("Skip to the finish")
+  expect bob.is_visible("A dead heat") and bob.is_visible("Identical ramps always tie.")
+  expect bob.texts(css(".record")) == ["Against friends: 0 won, 0 lost, 1 tied"]
+  bob.click("Newton hard")
+  expect bob.texts(css(".record")) == ["Against Newton: 0 won, 0 lost"]
+}
+
+test "a retry keeps the friend, and new rolls go back to the rival that you last chose" {
+  set_time_limit(120s)
+  bob = open_game()
+  bob.click("Newton hard")
+  bob.visit(challenge("Ann", winning_moves))
+  finish_game(bob, losing_moves)
+  bob.click("Retry these rolls")
+  expect row(bob, "rival") == "........"
+  finish_game(bob, winning_moves)
+  expect bob.texts(css("h2, .record")) == ["A dead heat", "Against friends: 0 won, 1 lost"]
+  bob.click(each("Play new rolls", "New game"))
+  expect bob.texts(css(".record")) == ["Against Newton: 0 won, 0 lost"]
+}
+
+test "a link to the same rolls against anyone else asks before it replaces your game" {
+  set_time_limit(120s)
+  bob = open_game()
+  for link in [
+    challenge("Ann", winning_moves),
+    challenge("Ann", losing_moves),
+    "/?game=3&rival=galileo",
+  ] {
+    play(bob, "321")
+    rivals = row(bob, "rival")
+    bob.visit(link)
+    bob.click("Keep playing")
+    expect row(bob, "you") == "245....." and row(bob, "rival") == rivals
+    bob.visit(link)
+    bob.click("Leave it")
+    expect row(bob, "you") == "........"
+  }
+}
+
+test "a damaged link says so, asks nothing, and leaves the game and the record alone" {
+  set_time_limit(120s)
+  bob = open_game()
+  play(bob, "321")
+  kept = (bob.stored(:tab, "game"), bob.stored(:local, "record"))
+  whole = challenge("Ann", winning_moves)
+  cut_short: List<Text> = [whole[..whole.size - 1], "/?f=", "/?f"]
+  for link in cut_short
+      + ["112345678", "ddd12345678", "1234567"].map(moves => challenge("Ann", moves)) {
+    bob.visit(link)
+    expect bob.is_visible("This link is damaged") and not bob.is_visible("Keep playing")
+    expect row(bob, "you") == "245....."
+      and (bob.stored(:tab, "game"), bob.stored(:local, "record")) == kept
+  }
+
+  bob.reload()
+  expect not bob.is_visible("This link is damaged")
+}
+
+test "a new tab with a damaged link says so, and has a game against the computer" {
+  bob = open_link(challenge("Ann", "1234567"))
+  expect bob.is_visible("This link is damaged") and bob.is_visible("Against Galileo: 0 won, 0 lost")
+}
