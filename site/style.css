@@ -54,6 +54,9 @@
 .board { grid-area: board; overflow: hidden; container-type: inline-size }
 .panel { grid-area: panel; gap: 1rem; padding: 1.125rem; overflow-y: auto }
 .panel footer { display: grid; justify-items: center; gap: 0.25rem; margin-top: auto; padding-top: 0.75rem; border-top: 1px solid var(--border); color: var(--muted-foreground) }
+.name { display: flex; align-items: center; gap: 0.5rem; max-width: 100%; white-space: nowrap }
+.name input { min-width: 0 }
+.seen { margin: -0.5rem 0; color: var(--player); font-weight: 700 }
 
 @media (max-width: 860px) {
   .game {

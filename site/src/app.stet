@@ -17,6 +17,7 @@ view Page() {
       if session.race is some(race) { <Graph shown={race}/> }
     </section>
     <aside class="panel">
+      <SeenRolls/>
       if session.race is some(race) {
         <RacePanel shown={race}/>
       } else {
@@ -25,4 +26,10 @@ view Page() {
       <Footer/>
     </aside>
   </main>
+}
+
+view SeenRolls() {
+  if session.current.rival is :friend(sender) and sender.had_seen_rolls {
+    <p class="seen rival">"{sender.name} had seen these rolls"</p>
+  }
 }

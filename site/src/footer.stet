@@ -1,7 +1,13 @@
-// The foot of the panel, which has your record and a link to this game.
+// The foot of the panel, which has your record and the links to this game.
 import browser
+import storage
 import widgets/toasts
+import ./friend { Friend }
+import ./links { Link }
+import ./names
 import ./session
+
+live typed_name = storage.slot<Text>("name", "")
 
 pub view Footer() {
   tally = session.shown_tally
@@ -12,17 +18,48 @@ pub view Footer() {
       "Against {rivals}: {tally.won} won, {tally.lost} lost"
       if tally.tied > 0 { ", {tally.tied} tied" }
     </span>
-    <button class="link" on.click={await copy_link()}>
+    if session.knows_own_result { <NameField/> }
+    <button class="link" on.click={await send_challenge()}>
       "Challenge a friend to game {session.number}"
     </button>
   </footer>
   <toasts.ToastList/>
 }
 
-fn copy_link() {
-  link = "{window.origin}/?game={session.number}&rival={session.computer_rival.name}"
+view NameField() {
+  <label class="name">
+    "Your name"
+    <input
+      placeholder="optional"
+      autocomplete="nickname"
+      value={@typed_name.value}
+      on.input={@typed_name.set(names.capped(value))}
+    />
+  </label>
+}
+
+fn send_challenge() {
+  if session.knows_own_result {
+    link = Link { number: session.number, challenger: you_as_friend(links.unnamed_challenger) }
+    await copy_link("{links.parameter}={link.code()}", "Whoever opens it races your ramp.")
+  } else {
+    query = "game={session.number}&rival={session.computer_rival.name}"
+    await copy_link(query, "It deals the same course and rolls.")
+  }
+}
+
+fn you_as_friend(if_unnamed: Str) -> Friend {
+  Friend {
+    name: names.tidied(@typed_name.value, if_unnamed),
+    plan: session.current.your_plan() else panic("a ramp that has raced is full"),
+    had_seen_rolls: session.had_seen_rolls,
+  }
+}
+
+fn copy_link(query: Text, purpose: Text) {
+  link = "{window.origin}/?{query}"
   if await Clipboard.write(link) {
-    toasts.show("Link copied. It deals the same course and rolls.", kind: :success)
+    toasts.show("Link copied. {purpose}", kind: :success)
   } else {
     toasts.show("Send them this link: {link}", duration: 0s)
   }

@@ -58,3 +58,12 @@ pub fn listed_rolls(tab: BrowserTab) -> Text {
     })
     .join(", ")
 }
+
+pub const challenge_button = "Challenge a friend to game 3"
+
+// Presses a button that copies a link, and gives that link's address.
+pub fn send(tab: BrowserTab, button: Str) -> Text {
+  tab.click(button)
+  link = tab.copied() else panic("nothing was copied")
+  "/?{link.cut('?').1 else panic("the link has no query")}"
+}

@@ -21,6 +21,8 @@ pub fn Record.against(self, rival: Opponent) -> Tally {
   @tallies.get(tally_name(rival)) else Tally {}
 }
 
+pub fn Record.has_seen(self, number: GameNumber) -> Bool { @recent_games.has(number) }
+
 // Only your first race with a game's rolls counts, since after that you know them.
 pub fn Record.add(edit self, number: GameNumber, rival: Opponent, outcome: Outcome) {
   spec earlier = old @recent_games

@@ -24,6 +24,9 @@ pub data Progress {
 
   // The friend who plays in the rival's place.
   challenger: Friend? = none,
+
+  // Whether your record already had this game when its race started.
+  had_seen_rolls: Bool = false,
 }
 
 pub Progress is Json

@@ -14,6 +14,7 @@ data Aim { cursor: Cursor, section: Section }
 var opening = saved.opening_game()
 pub var current = @opening.replayed()
 var tally_before_race = @opening.held_tally
+pub var had_seen_rolls = @opening.had_seen_rolls
 
 // The cursors that are on a section, in the order that they got there.
 var aims: List<Aim> = []
@@ -27,7 +28,7 @@ pub live computer_rival = if @current.rival is :computer(level) {
   saved.preferred_rival
 }
 
-live progress = Progress { ..@opening, moves: @current.your_moves(), held_tally: @held_tally }
+live progress = Progress { ..@opening, moves: @current.your_moves(), held_tally: @held_tally, had_seen_rolls: @had_seen_rolls }
 
 pub live race = @current.race()
 pub live is_unfinished = not @current.turns.is_empty() and not @current.is_built()
@@ -35,6 +36,9 @@ pub live is_unfinished = not @current.turns.is_empty() and not @current.is_built
 // A race is counted as it starts, so the record is held back until its result has been seen.
 live held_tally: Tally? = if playback.has_result { none } else { @tally_before_race }
 pub live shown_tally = @held_tally else saved.results.against(@current.rival)
+
+// This outlasts a reload, though the race is then played again.
+pub live knows_own_result = @race is not none and @held_tally is none
 
 pub live best_ramp: Drops? = if playback.has_result {
   hindsight.fastest_ramp(deal.course(@number), deal.rolls(@number))
@@ -83,6 +87,7 @@ fn take_turn(move: Move) {
   // Leaving a race that's under way doesn't get you out of its result, even if you close the tab.
   if @current.race() is some(started) {
     @tally_before_race = saved.results.against(@current.rival)
+    @had_seen_rolls = saved.results.has_seen(@number)
     saved.add_result(@number, @current.rival, started.outcome())
   }
 }
@@ -114,6 +119,7 @@ pub fn retry() { start(Progress { number: @number, rival: @computer_rival, chall
 
 pub fn start(next: Progress) {
   @tally_before_race = next.held_tally
+  @had_seen_rolls = next.had_seen_rolls
   @opening = next
   @current = next.replayed()
   playback.reset()

@@ -1,0 +1,65 @@
+import test_tabs { css, wait }
+import ./playing {
+  challenge, challenge_button, finish_game, listed_rolls, losing_moves, open_game, open_link, play,
+  row, send, winning_moves,
+}
+
+with test_tabs
+
+test "a challenge carries your moves and name once the result has been shown, and not before" {
+  set_time_limit(120s)
+  ann = open_game()
+  play(ann, winning_moves)
+  ann.reload()
+  expect send(ann, challenge_button) == "/?game=3&rival=bernoulli"
+  ann.click("Skip to the finish")
+
+  // Its N mustn't start a new game.
+  ann.type("Your name", " Ann ")
+  wait(6s)
+  expect send(ann, challenge_button) == challenge("Ann", winning_moves)
+  ann.reload()
+  expect send(ann, challenge_button) == challenge("Ann", winning_moves)
+  expect open_link(challenge("Ann", winning_moves), browser: "bob").count(css(".seen")) == 0
+}
+
+test "the name's field takes 16 characters" {
+  ann = open_game()
+  finish_game(ann, winning_moves)
+  ann.type("Your name", "🎲".repeat(15) + "d12")
+  expect ann.value("Your name") == "🎲".repeat(15) + "d"
+}
+
+test "spare discards take the rolls that a sender never saw" {
+  set_time_limit(120s)
+  first = open_game()
+  finish_game(first, "12345678")
+  bob = open_link(send(first, challenge_button), browser: "bob")
+  play(bob, losing_moves)
+  bob.click("Skip to the finish")
+  expect bob.texts(css("h2, .clock strong")) == ["Challenger wins by 0.457 s", "5.110 s", "4.653 s"]
+  expect listed_rolls(bob).ends_with("2 7 7, 5 8 8, 6 never dealt, 2 never dealt")
+
+  bob.type("Your name", "Bob")
+  third = open_link(send(bob, challenge_button), browser: "third")
+  play(third, "1326784dd")
+  expect third.texts(css(".news")) == ["Bob discarded the 6."]
+  finish_game(third, "5")
+  expect third.is_visible("You win by 0.826 s")
+    and listed_rolls(third).ends_with("5 D 8, 6 D D, 2 5 D")
+}
+
+test "a challenge from a retry says that its sender had seen the rolls, and still counts for the friend" {
+  set_time_limit(120s)
+  ann = open_game()
+  finish_game(ann, losing_moves)
+  ann.type("Your name", "Ann")
+  ann.click("Retry these rolls")
+  finish_game(ann, winning_moves)
+  ann.reload()
+
+  bob = open_link(send(ann, challenge_button), browser: "bob")
+  expect bob.texts(css(".seen, h2")) == ["Ann had seen these rolls", "Roll 1 is a 5"]
+  finish_game(bob, losing_moves)
+  expect bob.texts(css(".record")) == ["Against friends: 0 won, 1 lost"]
+}
