@@ -14,7 +14,7 @@ view Page() {
     <section id="board" class="board" aria-label="The ramps">
       <Slots/>
       <Stage/>
-      if session.race is some(race) { <Graph shown={race}/> }
+      if session.race is some(race) { <Graph key={race} shown={race}/> }
     </section>
     <aside class="panel">
       <SeenRolls/>
@@ -31,5 +31,8 @@ view Page() {
 view SeenRolls() {
   if session.current.rival is :friend(sender) and sender.had_seen_rolls {
     <p class="seen rival">"{sender.name} had seen these rolls"</p>
+  }
+  if session.watched is some(player) and player.had_seen_rolls {
+    <p class="seen you">"{player.name} had seen these rolls"</p>
   }
 }

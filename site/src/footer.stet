@@ -18,7 +18,12 @@ pub view Footer() {
       "Against {rivals}: {tally.won} won, {tally.lost} lost"
       if tally.tied > 0 { ", {tally.tied} tied" }
     </span>
-    if session.knows_own_result { <NameField/> }
+    if session.knows_own_result {
+      <NameField/>
+      if session.current.rival is :friend(challenger) {
+        <button class="link" on.click={await send_result(challenger)}>"Send the result"</button>
+      }
+    }
     <button class="link" on.click={await send_challenge()}>
       "Challenge a friend to game {session.number}"
     </button>
@@ -46,6 +51,11 @@ fn send_challenge() {
     query = "game={session.number}&rival={session.computer_rival.name}"
     await copy_link(query, "It deals the same course and rolls.")
   }
+}
+
+fn send_result(challenger: Friend) {
+  link = Link { number: session.number, challenger, answer: you_as_friend(links.unnamed_answerer) }
+  await copy_link("{links.parameter}={link.code()}", "It plays this race for anyone.")
 }
 
 fn you_as_friend(if_unnamed: Str) -> Friend {

@@ -1,4 +1,5 @@
 import test_tabs { BrowserTab, css, wait }
+import ./links { result_code }
 import ./playing { copied_moves, finish_game, losing_moves, open_game, winning_moves }
 
 with test_tabs
@@ -51,4 +52,14 @@ test "the graph only goes as far as both balls have" {
   wait(1s)
   expect tab.count(css(".gain")) == 2
   expect filled_for(tab, 3.5, 100.0, 350.0, -50.0) == "nobody"
+}
+
+test "a result that replaces a finished race gets its own graph" {
+  set_time_limit(120s)
+  tab = open_game()
+  finish_game(tab, winning_moves)
+  tab.visit("/?f={result_code(copied_moves, losing_moves)}")
+  tab.click("Skip to the finish")
+  wait(1s)
+  expect filled_for(tab, 3.5, -370.0, 50.0, -600.0) == "rival"
 }

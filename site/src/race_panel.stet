@@ -17,9 +17,9 @@ pub view RacePanel(shown: Race) {
         class.you={shown.outcome() == :won}
         class.rival={shown.outcome() == :lost}
       >
-        {words.verdict(opponent, shown)}
+        {words.verdict(opponent, shown, watched: session.watched?.name)}
       </h2>
-      <p class="muted">{words.story(opponent, shown)}</p>
+      <p class="muted">{words.story(opponent, shown, watched: session.watched?.name)}</p>
     } else {
       <h2>
         if playback.clock_ms < 0.0 { "Ready…" } else { "They're off!" }
@@ -27,7 +27,7 @@ pub view RacePanel(shown: Race) {
     }
   </div>
   <div class="clocks">
-    <div class="clock you"><Stopwatch owner="You" run={shown.yours}/></div>
+    <div class="clock you"><Stopwatch owner={session.your_title} run={shown.yours}/></div>
     <div class="clock rival"><Stopwatch owner={opponent.title()} run={shown.rivals}/></div>
   </div>
   if playback.has_result {
@@ -51,6 +51,8 @@ view Stopwatch(owner: Str, run: Run) {
 view Hindsight(your_ms: Int) {
   best = session.best_ramp else return
   best_ms = physics.run(session.current.course, best).total_ms()
+  you = session.watched?.name else "you"
+  yours = if session.watched is none { "yours" } else { "{you}'s" }
 
   <div class="hindsight">
     <b>"The fastest ramp in hindsight"</b>
@@ -59,9 +61,9 @@ view Hindsight(your_ms: Int) {
     </div>
     <p class="muted">
       if best_ms == your_ms {
-        "Perfect! These ten rolls make no faster ramp than yours."
+        "Perfect! These ten rolls make no faster ramp than {yours}."
       } else {
-        "Knowing all ten rolls, you could have run {words.seconds(best_ms)} on the dotted line."
+        "Knowing all ten rolls, {you} could have run {words.seconds(best_ms)} on the dotted line."
       }
     </p>
   </div>
@@ -80,7 +82,7 @@ view Afterward() {
         on.input={playback.pause_at(value)}
       />
     </div>
-    <button on.click={session.retry()}>"Retry these rolls"</button>
+    if session.watched is none { <button on.click={session.retry()}>"Retry these rolls"</button> }
     <button class="primary" on.click={session.start_new(session.computer_rival)}>
       "Play new rolls"
     </button>

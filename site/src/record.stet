@@ -23,6 +23,19 @@ pub fn Record.against(self, rival: Opponent) -> Tally {
 
 pub fn Record.has_seen(self, number: GameNumber) -> Bool { @recent_games.has(number) }
 
+pub fn Record.note_seen(edit self, number: GameNumber) {
+  spec earlier = old @recent_games
+  claim identical(@tallies, old @tallies) and @recent_games.has(number)
+  claim if earlier.has(number) { identical(self, old self) }
+  claim if not earlier.has(number) and earlier.size <= 200 {
+    @recent_games == earlier[max(earlier.size - 199, 0)..] + [number]
+  }
+
+  if @has_seen(number) { return }
+  if @recent_games.size >= games_remembered { _ = @recent_games.remove(0) }
+  @recent_games.push(number)
+}
+
 // Only your first race with a game's rolls counts, since after that you know them.
 pub fn Record.add(edit self, number: GameNumber, rival: Opponent, outcome: Outcome) {
   spec earlier = old @recent_games
@@ -49,9 +62,8 @@ pub fn Record.add(edit self, number: GameNumber, rival: Opponent, outcome: Outco
     @recent_games == earlier[max(earlier.size - 199, 0)..] + [number]
   }
 
-  if @recent_games.has(number) { return }
-  if @recent_games.size >= games_remembered { _ = @recent_games.remove(0) }
-  @recent_games.push(number)
+  if @has_seen(number) { return }
+  @note_seen(number)
 
   edit tally = @tallies.get_or_insert(tally_name(rival), Tally {})
   match outcome {

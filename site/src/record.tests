@@ -33,3 +33,10 @@ test "all friends share one tally, whatever they're called" {
   expect record.against(:friend(friend_called("Bob", any_plan(3)))) == Tally { won: 1, tied: 1 }
   expect record.against(:computer(:newton)) == Tally {}
 }
+
+test "a game that you've watched changes no tally, then or when you race it" {
+  var record = Record {}
+  record.note_seen(3)
+  record.add(3, :computer(:galileo), :won)
+  expect record == Record { recent_games: [3] }
+}

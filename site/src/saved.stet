@@ -25,6 +25,9 @@ pub data Progress {
   // The friend who plays in the rival's place.
   challenger: Friend? = none,
 
+  // In a result that you're only watching, the player whose moves these are.
+  answer: Friend? = none,
+
   // Whether your record already had this game when its race started.
   had_seen_rolls: Bool = false,
 }
@@ -36,7 +39,7 @@ pub fn Progress.opponent(self) -> Opponent {
 }
 
 pub fn Progress.is_same_game(self, other: Progress) -> Bool {
-  @number == other.number and @opponent() == other.opponent()
+  @number == other.number and @opponent() == other.opponent() and @answer == other.answer
 }
 
 pub fn Progress.replayed(self) -> Game {
@@ -92,6 +95,8 @@ pub fn add_result(number: GameNumber, rival: Opponent, outcome: Outcome) {
   @record_slot.change(it => it.add(number, rival, outcome))
 }
 
+pub fn note_seen(number: GameNumber) { @record_slot.change(it => it.note_seen(number)) }
+
 pub fn random_game(opponent: Rival) -> Progress {
   Progress { number: 1 + Random.below(deal.last_game_number), rival: opponent }
 }
@@ -108,7 +113,7 @@ pub fn has_damaged_link() -> Bool {
 pub fn linked_game() -> Progress? {
   if router.query(links.parameter) is some(code) {
     link = try links.read_code(code)
-    return Progress { number: link.number, rival: @rival_slot.value, challenger: link.challenger }
+    return Progress { number: link.number, rival: @rival_slot.value, moves: if link.answer is some(player) { player.plan } else { [] }, challenger: link.challenger, answer: link.answer }
   }
 
   digits = try router.query("game")

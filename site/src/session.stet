@@ -21,6 +21,10 @@ var aims: List<Aim> = []
 
 pub live number = @opening.number
 
+// Who has your lane, if this is a result that you're only watching.
+pub live watched = @opening.answer
+pub live your_title: Text = @watched?.name else "You"
+
 // Who new rolls are played against.
 pub live computer_rival = if @current.rival is :computer(level) {
   level
@@ -38,7 +42,7 @@ live held_tally: Tally? = if playback.has_result { none } else { @tally_before_r
 pub live shown_tally = @held_tally else saved.results.against(@current.rival)
 
 // This outlasts a reload, though the race is then played again.
-pub live knows_own_result = @race is not none and @held_tally is none
+pub live knows_own_result = @race is not none and @held_tally is none and @watched is none
 
 pub live best_ramp: Drops? = if playback.has_result {
   hindsight.fastest_ramp(deal.course(@number), deal.rolls(@number))
@@ -100,6 +104,13 @@ task let_rival_finish {
     await sleep(1s)
     take_turn(:discard)
   }
+}
+
+task note_watched_rolls {
+  run while @watched is not none
+  restart on @number
+
+  saved.note_seen(@number)
 }
 
 task save_progress {

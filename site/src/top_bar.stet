@@ -61,7 +61,14 @@ task follow_link {
   linked = saved.linked_game() else return
   if session.is_showing(linked) { return }
 
-  if await may_leave(detail: "The link is to game {linked.number}, against {linked.opponent().title()}.") {
+  second = linked.opponent().title()
+  detail = if linked.answer is some(player) {
+    "The link is to the result of game {linked.number}, between {second} and {player.name}."
+  } else {
+    "The link is to game {linked.number}, against {second}."
+  }
+
+  if await may_leave(detail: detail) {
     session.start(linked)
   } else {
     // Otherwise a reload would ask again.

@@ -35,8 +35,10 @@ pub fn rivals_move(rival: Opponent, turn: Turn) -> Text {
   "{level.title} tried {turn.forecasts.size} moves against {futures}, and {deed}."
 }
 
-pub fn verdict(rival: Opponent, finished: Race) -> Text {
+// `watched` names the player in your lane, if that isn't you.
+pub fn verdict(rival: Opponent, finished: Race, watched: Text? = none) -> Text {
   match finished.outcome() {
+    :won if watched is some(name) => "{name} wins by {seconds(finished.lead_ms())}"
     :won => "You win by {seconds(finished.lead_ms())}"
     :lost => "{rival.title()} wins by {seconds(-finished.lead_ms())}"
     :tied => "A dead heat"
@@ -44,14 +46,14 @@ pub fn verdict(rival: Opponent, finished: Race) -> Text {
 }
 
 // Says where the race was won, and how.
-pub fn story(rival: Opponent, finished: Race) -> Text {
+pub fn story(rival: Opponent, finished: Race, watched: Text? = none) -> Text {
   claim never panics
 
   if finished.yours == finished.rivals { return "Identical ramps always tie." }
   section =
     lead.deciding_section(finished) else return "The ramps differ, but not by a millisecond."
   if finished.outcome() == :won {
-    winners_story("You", finished.course, finished.yours, finished.rivals, section)
+    winners_story(watched else "You", finished.course, finished.yours, finished.rivals, section)
   } else {
     winners_story(rival.title(), finished.course, finished.rivals, finished.yours, section)
   }
@@ -59,10 +61,17 @@ pub fn story(rival: Opponent, finished: Race) -> Text {
 
 // Ramps are called identical just when they are, and any other tie is said to be between two that
 // differ.
-pub proof fn ties_are_told_apart(rival: Opponent, course: Course, yours: Drops, rivals: Drops) {
+pub proof fn ties_are_told_apart(
+  rival: Opponent,
+  watched: Text?,
+  course: Course,
+  yours: Drops,
+  rivals: Drops,
+) {
   spec finished = Race(course, yours, rivals)
-  claim (story(rival, finished) == "Identical ramps always tie.") == (yours == rivals)
-  claim (story(rival, finished) == "The ramps differ, but not by a millisecond.")
+  claim (story(rival, finished, watched: watched) == "Identical ramps always tie.")
+    == (yours == rivals)
+  claim (story(rival, finished, watched: watched) == "The ramps differ, but not by a millisecond.")
     == (yours != rivals and finished.outcome() == :tied)
 }
 

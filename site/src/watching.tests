@@ -1,0 +1,83 @@
+// Sending a result, and watching one.
+import test_tabs { css, wait }
+import ./links { result_code }
+import ./playing {
+  challenge, challenge_button, finish_game, losing_moves, open_game, open_link, play, row, send,
+  winning_moves,
+}
+
+with test_tabs
+
+fn result_link(anns_moves: Str, bobs_moves: Str) -> Text {
+  "/?f={result_code(anns_moves, bobs_moves)}"
+}
+
+test "a result plays the same race with both names, through a reload, and changes no tally" {
+  set_time_limit(120s)
+  ann = open_game()
+  finish_game(ann, winning_moves)
+  ann.type("Your name", "Ann")
+  expect not ann.is_visible("Send the result")
+  bob = open_link(send(ann, challenge_button), browser: "bob")
+  finish_game(bob, losing_moves)
+  bob.type("Your name", "Bob")
+
+  ann.visit(send(bob, "Send the result"))
+  ann.reload()
+  expect ann.texts(css("h2, .seen")) == ["Ready…"]
+  wait(9s)
+  expect ann.texts(css("h2, .clock b, .clock strong"))
+    == ["Ann wins by 0.826 s", "Bob", "5.110 s", "Ann", "4.284 s"]
+  expect ann.texts(css(".gain, .rolls li")) == bob.texts(css(".gain, .rolls li"))
+  expect ann.stored(:local, "record")
+    == `{"tallies":{"bernoulli":{"won":1,"lost":0,"tied":0}},"recent_games":[3]}`
+}
+
+test "a watcher has no moves to make or send, and isn't called a player" {
+  tab = open_link(result_link(losing_moves, winning_moves))
+  tab.press("d")
+  tab.click("Skip to the finish")
+  expect tab.is_visible("Bob wins by 0.826 s") and tab.texts(css(".owner")) == ["Bob", "Ann"]
+  expect not tab.screen().lower_ascii().contains("you")
+  expect not tab.is_visible("Retry these rolls") and not tab.is_visible("Send the result")
+  expect send(tab, challenge_button) == "/?game=3&rival=galileo"
+}
+
+test "watching a result counts as having seen its rolls" {
+  set_time_limit(120s)
+  third = open_link(result_link(winning_moves, losing_moves))
+  third.visit("/?game=3&rival=galileo")
+  finish_game(third, winning_moves)
+  expect third.texts(css(".record")) == ["Against Galileo: 0 won, 0 lost"]
+
+  // Answering their own challenge puts someone who had seen the rolls in both lanes.
+  third.visit(send(third, challenge_button))
+  finish_game(third, losing_moves)
+  fourth = open_link(send(third, "Send the result"), browser: "fourth")
+  expect fourth.texts(css(".seen, h2"))
+    == ["Challenger had seen these rolls", "Friend had seen these rolls", "Ready…"]
+}
+
+test "a result that's watched in another tab while you build counts as seen too" {
+  set_time_limit(120s)
+  bob = open_link(challenge("Ann", winning_moves))
+  play(bob, "321")
+  _ = open_link(result_link(winning_moves, losing_moves))
+  finish_game(bob, "45678")
+  bob.visit(send(bob, "Send the result"))
+  expect bob.texts(css(".seen, .record"))
+    == ["Friend had seen these rolls", "Against friends: 0 won, 0 lost"]
+}
+
+test "a result asks before it replaces its own challenge, and isn't seen if you turn it down" {
+  set_time_limit(120s)
+  tab = open_link(challenge("Ann", winning_moves))
+  play(tab, "321")
+  tab.visit(result_link(winning_moves, losing_moves))
+  expect tab.is_visible("The link is to the result of game 3, between Ann and Bob.")
+  tab.click("Keep playing")
+  expect row(tab, "rival") == "524....." and tab.stored(:local, "record") is none
+  tab.visit(result_link(winning_moves, losing_moves))
+  tab.click("Leave it")
+  expect row(tab, "rival") == "52422433" and tab.stored(:local, "record") is not none
+}
