@@ -29,6 +29,9 @@
 .you { --player: var(--you) }
 .rival { --player: var(--rival) }
 
+/* A name or a link may have no space to break at. */
+.panel, figcaption, dialog, .toast { overflow-wrap: anywhere }
+
 .game {
   display: grid;
   grid-template: "top top" auto "board panel" minmax(0, 1fr) / minmax(0, 1fr) 19rem;

@@ -4,7 +4,7 @@ h2 { color: var(--player, inherit); font-size: 1.25rem }
 .clocks, .afterward { display: grid; gap: 0.5rem }
 .clock { display: grid; grid-template-columns: 1fr auto; align-items: baseline; padding: 0.5rem 0.75rem; border-radius: 0.6rem; background: color-mix(in srgb, var(--player) 10%, transparent) }
 .clock b { color: var(--player) }
-.clock strong { font-size: 1.4rem }
+.clock strong { margin-left: 0.5rem; font-size: 1.4rem; white-space: nowrap }
 .clock small { grid-column: span 2 }
 
 .hindsight { display: grid; gap: 0.5rem }

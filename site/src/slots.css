@@ -1,6 +1,6 @@
 .sections { display: grid; grid-template-columns: var(--section-columns); align-items: center; padding-bottom: 0.4rem }
 .signs { align-items: end; padding-block: 0.5rem 0.6rem }
-.owner { color: var(--player); font-size: 0.72rem; font-weight: 700; text-align: center }
+.owner { overflow: hidden; color: var(--player); font-size: 0.72rem; font-weight: 700; text-align: center; text-overflow: ellipsis; white-space: nowrap }
 
 .sign { display: grid; color: var(--muted-foreground); font-size: 0.85rem; line-height: 1.25; text-align: center }
 .sign small { color: inherit; font-size: 0.68rem }
