@@ -59,7 +59,13 @@
 .panel footer { display: grid; justify-items: center; gap: 0.25rem; margin-top: auto; padding-top: 0.75rem; border-top: 1px solid var(--border); color: var(--muted-foreground) }
 .name { display: flex; align-items: center; gap: 0.5rem; max-width: 100%; white-space: nowrap }
 .name input { min-width: 0 }
-.seen { margin: -0.5rem 0; color: var(--player); font-weight: 700 }
+.seen { margin: -0.4rem 0; color: var(--player); font-weight: 700 }
+
+/* The panel scrolls in a short window, but its links stay in sight. */
+@media (width > 860px) {
+  .panel { gap: 0.875rem; padding-bottom: 0; scroll-padding-bottom: 9rem }
+  .panel footer { position: sticky; bottom: 0; padding-block: 0.5rem 0.75rem; background: var(--card) }
+}
 
 @media (max-width: 860px) {
   .game {

@@ -63,3 +63,12 @@ test "a challenge from a retry says that its sender had seen the rolls, and stil
   finish_game(bob, losing_moves)
   expect bob.texts(css(".record")) == ["Against friends: 0 won, 1 lost"]
 }
+
+test "the buttons that follow a friend's race are all in sight in a short window" {
+  bob = open_link(challenge("Ann", winning_moves))
+  bob.resize(1280, 680)
+  finish_game(bob, losing_moves)
+  (panel, footer) = (bob.bounding_box(css(".panel")), bob.bounding_box(css("footer")))
+  retry = bob.bounding_box("Retry these rolls")
+  expect retry.y + retry.height <= footer.y and footer.y + footer.height <= panel.y + panel.height
+}

@@ -1,8 +1,8 @@
 h2, p { margin: 0 }
 h2 { color: var(--player, inherit); font-size: 1.25rem }
 
-.clocks, .afterward { display: grid; gap: 0.5rem }
-.clock { display: grid; grid-template-columns: 1fr auto; align-items: baseline; padding: 0.5rem 0.75rem; border-radius: 0.6rem; background: color-mix(in srgb, var(--player) 10%, transparent) }
+.clocks { display: grid; gap: 0.5rem }
+.clock { display: grid; grid-template-columns: 1fr auto; align-items: baseline; padding: 0.25rem 0.75rem; border-radius: 0.6rem; background: color-mix(in srgb, var(--player) 10%, transparent) }
 .clock b { color: var(--player) }
 .clock strong { margin-left: 0.5rem; font-size: 1.4rem; white-space: nowrap }
 .clock small { grid-column: span 2 }
@@ -10,7 +10,9 @@ h2 { color: var(--player, inherit); font-size: 1.25rem }
 .hindsight { display: grid; gap: 0.5rem }
 .best { --die-size: 1.75rem; display: flex; gap: 0.25rem }
 
-.replay { display: flex; align-items: center; gap: 0.75rem }
+.afterward { display: flex; flex-wrap: wrap; gap: 0.5rem }
+.afterward > button { flex: auto; padding-inline: 0.25rem }
+.replay { display: flex; width: 100%; align-items: center; gap: 0.75rem }
 .replay input { flex: 1; min-width: 0 }
 
 @media (prefers-reduced-motion: no-preference) {

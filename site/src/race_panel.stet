@@ -31,9 +31,9 @@ pub view RacePanel(shown: Race) {
     <div class="clock rival"><Stopwatch owner={opponent.title()} run={shown.rivals}/></div>
   </div>
   if playback.has_result {
-    <RollList/>
     <Hindsight your_ms={shown.yours.total_ms()}/>
     <Afterward/>
+    <RollList/>
   } else {
     <button on.click={playback.finish()}>"Skip to the finish"</button>
   }
