@@ -24,14 +24,21 @@ pub view Help(on.close) {
           "gives your speed there, counting each empty section as a {assumed_drop}. Some bonuses "
           "cost more than they pay."
         </dd>
-        <dt class="rival">"Your rival"</dt>
+        <dt class="rival">"A computer rival"</dt>
         <dd>
           "It makes up future rolls, and takes the move that averages fastest. It never sees the real ones."
+        </dd>
+        <dt class="rival">"Playing a friend"</dt>
+        <dd>
+          "After a race, “Challenge a friend” copies a link with your moves and name. They get the "
+          "same rolls, and see each of your moves once they've made theirs. Then “Send the result” "
+          "copies a link that plays the race for anyone."
         </dd>
       </dl>
       <p class="muted">
         <kbd>"1"</kbd>" to "<kbd>"8"</kbd>" place the roll, "<kbd>"D"</kbd>" discards it, and "
-        <kbd>"N"</kbd>" starts a new game. A retry doesn't count toward your record."
+        <kbd>"N"</kbd>" starts a new game. A retry doesn't count toward your record, and nor "
+        "does a game whose result you've watched."
       </p>
       <button class="primary" on.click={on.close()}>"Got it"</button>
     </div>

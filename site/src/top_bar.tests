@@ -72,3 +72,9 @@ test "a game plays through with the sound on" {
   wait(8s)
   expect tab.attribute("Sound", "aria-pressed") == "true" and tab.is_visible("You win by 0.228 s")
 }
+
+test "the help explains playing a friend" {
+  tab = open_game()
+  tab.click("How to play")
+  expect tab.is_visible("Playing a friend") and tab.has_text(css("dialog"), "Send the result")
+}
