@@ -1,12 +1,17 @@
 // A person who has already built their ramp, and whose moves are played back.
 import json { Json }
 import ./deal { roll_count }
-import ./ramp { Move, max_discards, section_count }
+import ./ramp { Move, Section, max_discards, section_count }
 
 // A move for each of the ten rolls. It fills every section once, and discards the other two.
 pub type Plan = List<Move> where keeps_the_rules(it)
 
 fn keeps_the_rules(moves: [Move]) -> Bool {
+  claim result
+    == (moves.size == 10
+      and moves.count(move => move == :discard) == 2
+      and every section: Section { moves.count(move => move == :place(section)) == 1 })
+
   for section in 0..section_count {
     if moves.count(move => move == :place(section)) != 1 { return false }
   }

@@ -1,7 +1,7 @@
 // A game between you and the rival. Each turn, one roll goes to both of you. A player whose ramp is
 // already full still gets the roll, and spends a spare discard on it.
 import ./deal { Rolls, roll_count }
-import ./friend { Plan }
+import ./friend { Friend, Plan }
 import ./opponent { Opponent }
 import ./physics { Course }
 import ./race { Race }
@@ -35,6 +35,10 @@ pub type Game {
   }
   claim @turns.size <= roll_count
   claim every i in 0..@turns.size { @turns[i].roll == @rolls[i] }
+
+  // A friend's ramp has their moves for the rolls that you've played, and no later ones.
+  claim @yours.is_built_by(@turns.map(turn => turn.your_move), @rolls)
+  claim if @rival is :friend(sender) { @rivals.is_built_by(sender.plan[..@turns.size], @rolls) }
 
 pub fn Game.new(course: Course, rolls: Rolls, second: Opponent) -> Game {
   claim result.course == course and result.rolls == rolls and result.rival == second
@@ -111,7 +115,14 @@ pub fn Game.play(edit self, your_move: Move) -> Bool {
 pub fn Game.your_moves(self) -> List<Move> { @turns.map(turn => turn.your_move) }
 
 // What a friend needs to race your ramp, once it's full.
-pub fn Game.your_plan(self) -> Plan? { friend.plan_of(@your_moves()) }
+pub fn Game.your_plan(self) -> Plan? {
+  claim (result is not none) == @yours.is_full()
+  claim if result is some(plan) {
+    every i in 0..roll_count { plan[i] == (@turns.get(i)?.your_move else :discard) }
+  }
+
+  friend.plan_of(@your_moves())
+}
 
 // The race, once both ramps are full.
 pub fn Game.race(self) -> Race? {
@@ -149,6 +160,16 @@ pub proof fn rival_never_peeks(first: Game, second: Game, first_move: Move, seco
   claim if first.after(first_move) returns one {
     if second.after(second_move) returns other { one.rivals == other.rivals }
   }
+}
+
+// A friend's ramp is exactly the one that they built, whoever they built it against and however
+// it's answered. So their ball runs the same on both screens.
+pub proof fn friend_races_their_own_ramp(sent: Game, answered: Game, sender: Friend) {
+  require sent.is_built() and sent.your_plan() == some(sender.plan)
+  require answered.is_built() and answered.rival == :friend(sender)
+  require answered.course == sent.course and answered.rolls == sent.rolls
+  claim answered.rivals.sections == sent.yours.sections
+  claim answered.race()?.rivals == sent.race()?.yours
 }
 
 // Nobody is ever left holding a roll with nowhere to put it.

@@ -82,7 +82,9 @@ view Afterward() {
         on.input={playback.pause_at(value)}
       />
     </div>
-    if session.watched is none { <button on.click={session.retry()}>"Retry these rolls"</button> }
+    if session.watched is none {
+      <button on.click={session.retry()}>"Retry these rolls"</button>
+    }
     <button class="primary" on.click={session.start_new(session.computer_rival)}>
       "Play new rolls"
     </button>

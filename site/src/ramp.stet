@@ -110,6 +110,17 @@ pub spec fn Ramp.keeps(self, earlier: Ramp) -> Bool {
   }
 }
 
+// Whether this is just what these moves make of these rolls.
+pub spec fn Ramp.is_built_by(self, moves: [Move], rolls: [Face]) -> Bool {
+  moves.count(move => move == :discard) == @discards.size
+    and (every section: Section {
+      moves.count(move => move == :place(section)) == Int(@sections[section] is not none)
+    })
+    and every i in 0..moves.size {
+      if moves[i] is :place(section) { @sections[section] == rolls.get(i) }
+    }
+}
+
 // The drops that this ramp would have if `filler` went into each of its empty sections.
 pub fn Ramp.filled_with(self, filler: Face) -> Drops { @sections.map(drop => drop else filler) }
 

@@ -113,7 +113,13 @@ pub fn has_damaged_link() -> Bool {
 pub fn linked_game() -> Progress? {
   if router.query(links.parameter) is some(code) {
     link = try links.read_code(code)
-    return Progress { number: link.number, rival: @rival_slot.value, moves: if link.answer is some(player) { player.plan } else { [] }, challenger: link.challenger, answer: link.answer }
+    return Progress {
+      number: link.number,
+      rival: @rival_slot.value,
+      moves: if link.answer is some(player) { player.plan } else { [] },
+      challenger: link.challenger,
+      answer: link.answer,
+    }
   }
 
   digits = try router.query("game")

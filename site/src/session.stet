@@ -32,7 +32,12 @@ pub live computer_rival = if @current.rival is :computer(level) {
   saved.preferred_rival
 }
 
-live progress = Progress { ..@opening, moves: @current.your_moves(), held_tally: @held_tally, had_seen_rolls: @had_seen_rolls }
+live progress = Progress {
+  ..@opening,
+  moves: @current.your_moves(),
+  held_tally: @held_tally,
+  had_seen_rolls: @had_seen_rolls,
+}
 
 pub live race = @current.race()
 pub live is_unfinished = not @current.turns.is_empty() and not @current.is_built()
@@ -126,7 +131,9 @@ pub fn start_new(opponent: Rival) {
 
 pub fn is_showing(linked: Progress) -> Bool { @opening.is_same_game(linked) }
 
-pub fn retry() { start(Progress { number: @number, rival: @computer_rival, challenger: @opening.challenger }) }
+pub fn retry() {
+  start(Progress { number: @number, rival: @computer_rival, challenger: @opening.challenger })
+}
 
 pub fn start(next: Progress) {
   @tally_before_race = next.held_tally
