@@ -1,7 +1,7 @@
 // A person who has already built their ramp, and whose moves are played back.
 import json { Json }
-import ./deal { roll_count }
-import ./ramp { Move, Section, max_discards, section_count }
+import ./deal { Rolls, roll_count }
+import ./ramp { Move, Ramp, Section, max_discards, section_count }
 
 // A move for each of the ten rolls. It fills every section once, and discards the other two.
 pub type Plan = List<Move> where keeps_the_rules(it)
@@ -24,6 +24,14 @@ fn keeps_the_rules(moves: [Move]) -> Bool {
 pub fn plan_of(moves: [Move]) -> Plan? {
   if moves.size > roll_count { return none }
   Plan.of(moves + List.filled(roll_count - moves.size, Move.discard))
+}
+
+pub proof fn next_move_is_allowed(plan: Plan, turn: Size, built: Ramp, rolls: Rolls) {
+  require turn < roll_count and built.is_built_by(plan[..turn], rolls)
+  claim built.allows(plan[turn])
+
+  spec next = plan[turn]
+  prove plan[..turn].count(move => move == next) < plan.count(move => move == next)
 }
 
 pub data Friend { name: Text, plan: Plan, had_seen_rolls: Bool }

@@ -172,6 +172,30 @@ pub proof fn friend_races_their_own_ramp(sent: Game, answered: Game, sender: Fri
   claim answered.race()?.rivals == sent.race()?.yours
 }
 
+// Replaying an answer's plan against the same friend gives the same times, and the same winner.
+pub proof fn watcher_sees_the_same_race(answered: Game, watched: Game, plan: Plan) {
+  require answered.is_built()
+    and answered.rival is :friend(_)
+    and answered.your_plan() == some(plan)
+  require watched.is_built() and watched.rival == answered.rival
+  require watched.course == answered.course and watched.rolls == answered.rolls
+  require every i in 0..watched.turns.size { watched.turns[i].your_move == plan[i] }
+  claim watched.yours.sections == answered.yours.sections
+  claim watched.rivals.sections == answered.rivals.sections
+  claim watched.race() == answered.race()
+}
+
+// Whoever has followed a plan so far can make its next move.
+pub proof fn plan_is_never_refused(game: Game, plan: Plan) {
+  require not game.is_built()
+  require every i in 0..game.turns.size { game.turns[i].your_move == plan[i] }
+  claim game.turns.size < roll_count and game.yours.allows(plan[game.turns.size])
+
+  prove game.turns.map(turn => turn.your_move) == plan[..game.turns.size]
+
+  friend.next_move_is_allowed(plan, game.turns.size, game.yours, game.rolls)
+}
+
 // Nobody is ever left holding a roll with nowhere to put it.
 pub proof fn nobody_gets_stuck(game: Game) {
   require not game.is_built()

@@ -42,6 +42,17 @@ pub fn read_code(code: Str) -> Link? {
   Link { number: written.game, challenger, answer: try read_friend(answer, unnamed_answerer) }
 }
 
+// A link gives back its game, and each player's moves.
+pub proof fn code_reads_back(link: Link) {
+  claim if link.code() returns code {
+    if read_code(code) returns found {
+      found?.number == some(link.number)
+        and found?.challenger.plan == some(link.challenger.plan)
+        and found?.answer?.plan == link.answer?.plan
+    }
+  }
+}
+
 fn write_friend(player: Friend) -> WrittenFriend {
   WrittenFriend { name: player.name, moves: write_plan(player.plan), seen: player.had_seen_rolls }
 }
@@ -55,12 +66,18 @@ fn read_friend(written: WrittenFriend, if_unnamed: Str) -> Friend? {
 }
 
 fn write_plan(plan: Plan) -> Text {
+  claim result.bytes == plan.map(move => move.symbol())
+
   var symbols = ""
   for move in plan { symbols.push(move.symbol()) }
   symbols
 }
 
 fn read_plan(symbols: Str) -> Plan? {
+  claim every plan: Plan {
+    if symbols.bytes == plan.map(move => move.symbol()) { result == some(plan) }
+  }
+
   var moves = List<Move>()
   for symbol in symbols.bytes { moves.push(try Move.from_symbol(symbol)) }
   friend.plan_of(moves)

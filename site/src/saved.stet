@@ -64,9 +64,19 @@ pub fn Progress.replayed(self) -> Game {
     result.is_built() or not result.yours.allows(next)
   }
 
+  // A result has a whole plan, which leaves the watcher no move to make.
+  claim if @answer is some(player) and @moves == player.plan { result.is_built() }
+
   var restored = Game(deal.course(@number), deal.rolls(@number), @opponent())
-  for move in @moves {
+  for turn, move in @moves {
+    invariant restored.turns.size == turn
+    invariant every i in 0..turn { restored.turns[i].your_move == @moves[i] }
+
     if not restored.play(move) { break }
+  }
+
+  proof if @answer is some(player) and @moves == player.plan and not restored.is_built() {
+    game.plan_is_never_refused(restored, player.plan)
   }
 
   restored
