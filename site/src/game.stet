@@ -191,8 +191,6 @@ pub proof fn plan_is_never_refused(game: Game, plan: Plan) {
   require every i in 0..game.turns.size { game.turns[i].your_move == plan[i] }
   claim game.turns.size < roll_count and game.yours.allows(plan[game.turns.size])
 
-  prove game.turns.map(turn => turn.your_move) == plan[..game.turns.size]
-
   friend.next_move_is_allowed(plan, game.turns.size, game.yours, game.rolls)
 }
 
