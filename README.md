@@ -1,6 +1,6 @@
 # Roll a Faster Ramp
 
-A dice game on a canvas. You and a rival each build a ramp of eight sections from the same rolls. Then two balls race down them, and a graph shows where the time was won. Steep drops early can beat a shorter track.
+A dice game on a canvas. You and a rival, who's the computer or a friend, each build a ramp of eight sections from the same rolls. Then two balls race down them, and a graph shows where the time was won. Steep drops early can beat a shorter track.
 
 It's written in Stet, whose pages are experimental. It has only been tried in Chromium.
 
@@ -29,9 +29,10 @@ Two people play by links, with no server.
 2. **Play.** Your friend gets the same course and rolls, with you as the second player. They see each of your moves after they've played that roll, and no forecasts. "Retry these rolls" keeps you as their rival, and new rolls go back to the computer rival that they last chose.
 3. **Answer.** After that race, "Send the result" copies a link that plays it for anyone, with both players by name and no moves to make.
 
-- A name is optional, remembered, trimmed, at most 16 characters, and shown as plain text. Without one, a sender is "Challenger" and whoever answers is "Friend".
-- All friends share one tally, "Against friends". Watching a result changes no tally, but counts as having seen its rolls.
-- If a player's record had the game before their race, both kinds of link say so from the start: "Ann had seen these rolls".
+- A name is optional, remembered, trimmed, at most 16 characters, and shown as plain text. Without one, a sender is "Challenger" and whoever answers is "Friend". A character is what a person sees as one, such as a flag. The invisible codes that override the direction of text are dropped, since they could reverse a time.
+- A reload plays the race again, but a result that you've already seen can be sent at once.
+- All friends share one tally, "Against friends". Watching a result changes no tally, but counts as having seen its rolls from the moment that it opens. A watcher has nothing to retry, and "Challenge a friend" only deals the game.
+- If a player's record had the game before their race, both kinds of link say so from the start: "Ann had seen these rolls". A race that was saved before friends could play is taken to be a first try.
 - A reload keeps a friend's game or a result. Both links ask before replacing an unfinished game, even one with the same number, but the very challenge that the tab is playing carries on.
 - A link that's cut short, or whose moves break the rules or leave a ramp unfinished, gets "This link is damaged". It changes neither the tab's game nor the record.
 
@@ -57,7 +58,7 @@ A move is a section's number, or D for a discard. The page always writes ten, en
 
 - A player who fills their ramp first still gets the remaining rolls, and their spare discards take them.
 - The ramps end at the same finish line, but may end at different depths. The picture scales its heights to fit, and plays the race at three quarters speed.
-- Where the ramps meet, both rails and both balls stay plain to see, and a bonus's label readable. Every section shows its number, on a phone too.
+- Where the ramps meet, both rails and both balls stay plain to see, and a bonus's label readable. For that, a rail gives way by up to 4 pixels, and the higher ball rides over the other. Every section shows its number, on a phone too.
 - A ball moves as a point under gravity, and loses nothing at a corner. Its energy is a height in whole millimeters, and halving rounds it down. Each section is timed to the millisecond, and equal totals tie.
 - A race is explained by the section where the winner gained the most, and by what was worth the most there: the bonus, the speed on arrival or the drop.
 - A double click or a held key plays just one roll.
@@ -75,14 +76,18 @@ These are **proved** for every course, every sequence of rolls and every way of 
 | Until the race, any empty section may be chosen, and both discards may be spent. Nobody discards more than two rolls, is left without a move, or runs out of rolls. | game.stet, ramp.stet |
 | Each ball runs down its own player's ramp, on the same course. | game.stet, race.stet |
 | Identical ramps always tie. The lower time wins, and neither lane is favored. | game.stet, race.stet |
-| The rival doesn't see the real rolls: its move is the same whatever the rolls to come are, and whatever you've played. | game.stet |
-| The rival has a forecast for every legal move, and plays one that no other forecast beats. Working them out from the futures is only tested. | game.stet, rival.stet |
+| The computer doesn't see the real rolls: its move is the same whatever the rolls to come are, and whatever you've played. | game.stet |
+| The computer has a forecast for every legal move, and plays one that no other forecast beats. Working them out from the futures is only tested. | game.stet, rival.stet |
+| Given the same course and rolls, a friend's finished ramp is exactly the one that they built, and their ball runs just as it did for them. Any full ramp can be sent. | game.stet |
+| A friend's ramp holds their moves for just the rolls that you've played, and their turns have no forecasts. That the page shows no more is only tested. | game.stet |
+| Replaying a result finishes both ramps, and gives the very race that its sender saw. | game.stet, saved.stet |
+| A link's code reads back with its game's number and each player's moves. Whatever a code holds, moves that are read from it fill each section once and discard twice, and each is allowed in its turn. Getting a game into a link, and from the address onto the screen, is only tested. | links.stet, friend.stet, game.stet |
 | A ball starts from rest, gains just its drop's energy, loses half in a rough section and none elsewhere, and never stops. It's paid a slow zone's bonus if it stays within the limit, and never otherwise. A section takes its length over the mean of the ball's speeds at its ends, and the ball's time is its sections' times less its bonuses. | physics.stet |
 | A bonus that's called yours is paid, and one that's out of reach isn't, however the ramp is finished. Any other could go either way, for some rolls. During a preview, that's said of the ramp with the previewed roll in it. | outlook.stet |
 | The sections' gains add up to the lead, at the end of every section. The section that's picked as deciding is one where the winner gained the most. Naming the cause, and putting it into words, is only tested. | race.stet, lead.stet |
 | A race is explained with "Identical ramps always tie" just when the ramps are identical. | words.stet |
 | The ramp in hindsight is made from the ten rolls, and no ramp that's made from them is faster. | hindsight.stet |
-| The record adds a result once, to the right column against the right rival, unless that game is among the last 200 that it counted. When the page adds a result is only tested. | record.stet |
+| The record adds a result once, to the right column against the right rival, unless that game is among the last 200 that it saw. Friends count as one rival, and noting a watched game changes no tally. When the page does either is only tested. | record.stet |
 | Replaying a save gives its course and rival, and your moves in order with their rolls, up to any that isn't allowed. Writing the save and reading it are only tested. | saved.stet |
 | Dealing a game never panics. Playing a turn, working out a race and replaying any saved list of moves always end, and never panic. So does the search in hindsight, given a stack that holds its nine calls. Running out of memory isn't covered. | deal.stet, game.stet, race.stet, saved.stet, hindsight.stet |
 
@@ -92,6 +97,8 @@ These are **only tested**:
 - The die is fair, each bonus is won by a ramp of ones and missed by a ramp of sixes, and a game's number deals what it always has.
 - A forecast is the average over the rival's futures, which are fair and the same for every move. Each is timed by a ramp that its rolls could finish, though not always the fastest. The rival makes sensible moves.
 - More futures build faster ramps on average, though not in every game. Over games 1 to 2000, each rival has to beat the one below by three standard errors (test/rivals.sh). Bernoulli gains 49.9 ± 5.6 ms on Galileo, and Newton 26.5 ± 4.1 ms on Bernoulli.
+- A link that's cut short anywhere in its code is refused. Names are tidied, and they and "had seen these rolls" arrive through both kinds of link. Reading a link doesn't panic.
+- On generated ramps, the rails meet at no joint, and a bonus's label covers no rail or other label. The balls never overlap.
 - A ball is drawn crossing the line at exactly its time, and the graph's curve ends at the lead.
 - All that the page shows and does: the dice, the figures, the pixels of both canvases, the keys, the links, saving, the fit on a phone, and that its views and handlers don't panic. A double click that moves, and a page that Back revives, are tested by test/chromium.py.
 
@@ -101,9 +108,9 @@ A test plays a game with the sound on, but nothing checks how it sounds.
 
 | | In site/src |
 |-|-|
-| Rules and calculations, with no vars or views | ramp, physics, race, deal, rival, game, outlook, motion, lead, hindsight, record, words |
+| Rules and calculations, with no vars or views | ramp, physics, race, deal, rival, friend, opponent, game, links, names, outlook, motion, lead, hindsight, record, words |
 | State | session, playback, saved, keys, bells |
-| Views | app, top_bar, slots, stage, graph, turn_panel, race_panel, footer, help, die |
-| Painting | scene, scenery, rails, balls, painter, columns, colors |
+| Views | app, top_bar, slots, stage, graph, turn_panel, race_panel, roll_list, footer, help, die |
+| Painting | scene, scenery, rails, balls, bonus_labels, painter, columns, colors |
 
-The page uses Stet's look, icons, dialog, toasts, tooltips and shortcuts. It leaves two parts that might have fitted. The rows of dice aren't an extra/data_table, since they're controls that must line up with the canvases, and have nothing to sort or filter. The help doesn't use the shortcuts' sheet, which would list the eight digits one by one.
+The page uses Stet's look, icons, dialog, toasts, tooltips and shortcuts. It leaves two parts that might have fitted. The rows of dice aren't an extra/data_table, since they're controls that must line up with the canvases, and have nothing to sort or filter. Nor is the result's strip of ten rolls, whose order is fixed, and which is narrower than that table's columns can be. The help doesn't use the shortcuts' sheet, which would list the eight digits one by one.
