@@ -10,6 +10,10 @@ It's written in Stet, whose pages are experimental. It has only been tried in Ch
     stet prove           # proves the claims
     stet release         # writes site/dist, to be served at the top of a site
 
+## An open question
+
+Should the tie-break also settle a race between identical ramps? Two players can build the same ramp and fill it on different rolls: in game 3, `12345678` and `12D45678D3` both build 54243325. The tie-break's ticket speaks of any equal times, but SPEC.md says that identical ramps always tie, and the ticket doesn't withdraw that. So such a race is still a dead heat.
+
 ## How to play
 
 Click an empty section, or press 1 to 8, to put the roll there. Pointing at one, or tabbing to it, previews it. D discards the roll, which you may do twice, and N starts a new game.
@@ -21,13 +25,22 @@ Click an empty section, or press 1 to 8, to put the roll there. Pointing at one,
 
 After the race you can scrub through it, see the fastest ramp that the rolls allowed, or retry them. The result lists all ten rolls with each player's section or discard, and marks any that were never dealt.
 
+### The tie-break
+
+A ball that's faster, even by a millisecond, wins. When the times are equal, the player who filled their ramp on the earlier roll wins "on the tie-break", and the result names both rolls.
+
+- A ramp is filled on roll 8, 9 or 10, when its last number is placed. Spare discards that are spent afterward don't matter.
+- It's still a dead heat if both ramps were filled on the same roll, or if they're identical, whenever they were filled.
+- It applies against the computer, against a friend and in a watched result, however old the link is. It doesn't matter who sent the challenge.
+- The record counts it as a win or a loss. A tie that's already in a record stays there, even if the tie-break now settles that race.
+
 ## Playing a friend
 
 Two people play by links, with no server.
 
 1. **Send.** Once your race's result has been shown, "Challenge a friend" copies a link with the game, your moves and your name. Until then, its link only deals the same game against the computer.
 2. **Play.** Your friend gets the same course and rolls, with you as the second player. They see each of your moves after they've played that roll, and no forecasts. "Retry these rolls" keeps you as their rival, and new rolls go back to the computer rival that they last chose.
-3. **Answer.** After that race, "Send the result" copies a link that plays it for anyone, with both players by name and no moves to make.
+3. **Answer.** After that race, "Send the result" copies a link that plays it for anyone, with both players by name and no moves to make. It's the bright button there, next to the name's field. For a watcher, and against the computer, the bright one is "Play new rolls".
 
 - A name is optional, remembered, trimmed, at most 16 characters, and shown as plain text. Without one, a sender is "Challenger" and whoever answers is "Friend". A character is what a person sees as one, such as a flag. The invisible codes that override the direction of text are dropped, since they could reverse a time.
 - A reload plays the race again, but a result that you've already seen can be sent at once.
@@ -52,15 +65,15 @@ A move is a section's number, or D for a discard. The page always writes ten, en
 
 - Leaving a game isn't a loss. So a player can leave one that looks lost, or see its rolls, open its link again and have that try count.
 - The record remembers 200 games, raced or watched. An older one counts again, and its rolls aren't said to have been seen.
-- Each section is timed to the millisecond, so that the graph's figures add up to the lead. Of 20,000 races between Galileo and Bernoulli, that gave 27 to the ball that was really a little slower, and tied 103 between different ramps.
+- Each section is timed to the millisecond, so that the graph's figures add up to the lead. Of 20,000 races between Galileo and Bernoulli, that gave 27 to the ball that was really a little slower, and gave equal times to different ramps in 103.
 
 ## Where the brief is silent
 
 - A player who fills their ramp first still gets the remaining rolls, and their spare discards take them.
 - The ramps end at the same finish line, but may end at different depths. The picture scales its heights to fit, and plays the race at three quarters speed.
 - Where the ramps meet, both rails and both balls stay plain to see, and a bonus's label readable. For that, a rail gives way by up to 4 pixels, and the higher ball rides over the other. Every section shows its number, on a phone too.
-- A ball moves as a point under gravity, and loses nothing at a corner. Its energy is a height in whole millimeters, and halving rounds it down. Each section is timed to the millisecond, and equal totals tie.
-- A race is explained by the section where the winner gained the most, and by what was worth the most there: the bonus, the speed on arrival or the drop.
+- A ball moves as a point under gravity, and loses nothing at a corner. Its energy is a height in whole millimeters, and halving rounds it down. Each section is timed to the millisecond, and equal totals go to the tie-break.
+- A race that's won on time is explained by the section where the winner gained the most, and by what was worth the most there: the bonus, the speed on arrival or the drop.
 - A double click or a held key plays just one roll.
 - Each tab keeps its game through a reload. From its first move until its race, the page asks before a new game or a link replaces it. Closing the tab doesn't ask.
 - Your record counts only the first race with a game's rolls, whoever it's against. A game that's left before its race isn't counted, but a race counts as soon as it starts. Its tab shows the new record once you've seen the result.
