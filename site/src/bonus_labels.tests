@@ -1,5 +1,5 @@
 import ./physics { SlowZone }
-import ./race { Race }
+import ./race { Race, filled_together }
 import ./ramp { Drops }
 import ./scene { scene_of, sizes }
 
@@ -18,7 +18,7 @@ test "every bonus has a label in the picture, which covers no rail and no other 
       shown.course[zone] = :slow(SlowZone { limit: 40, bonus_ms: 200 })
     }
 
-    shown.race = Race(shown.course, yours, rivals)
+    shown.race = Race(shown.course, yours, rivals, filled_together)
     camera = shown.camera(canvas_width, canvas_height)
     shown.part_rails(camera)
 

@@ -4,7 +4,7 @@ import ./deal { Rolls, roll_count }
 import ./friend { Friend, Plan }
 import ./opponent { Opponent }
 import ./physics { Course }
-import ./race { Race }
+import ./race { FilledOn, Race }
 import ./ramp { Face, Move, Ramp, section_count }
 import ./rival { Forecast }
 
@@ -114,6 +114,8 @@ pub fn Game.play(edit self, your_move: Move) -> Bool {
 
 pub fn Game.your_moves(self) -> List<Move> { @turns.map(turn => turn.your_move) }
 
+fn Game.rivals_moves(self) -> List<Move> { @turns.map(turn => turn.rivals_move) }
+
 // What a friend needs to race your ramp, once it's full.
 pub fn Game.your_plan(self) -> Plan? {
   claim (result is not none) == @yours.is_full()
@@ -148,7 +150,13 @@ pub fn Game.race(self) -> Race? {
     }
   }
 
-  Race(@course, try @yours.finished(), try @rivals.finished())
+  (your_drops, rivals_drops) = (try @yours.finished(), try @rivals.finished())
+  filled_on = FilledOn {
+    yours: ramp.filling_roll(@your_moves()),
+    rivals: ramp.filling_roll(@rivals_moves()),
+  }
+
+  Race(@course, your_drops, rivals_drops, filled_on)
 }
 
 // Two games may differ in every roll that's still to come, and in all of your moves. The rival

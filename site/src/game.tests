@@ -59,3 +59,26 @@ test "a friend's ramp is the one that they built, and races the same from either
   expect returned.race()?.yours == answered.race()?.rivals
   expect returned.race()?.rivals == answered.race()?.yours
 }
+
+test "a race knows the roll on which each ramp became full" (
+  number: GameNumber,
+  your_seed: Int,
+  friends_seed: Int?,
+) {
+  second: Opponent = if friends_seed is some(seed) {
+    :friend(friend_called("Ann", any_plan(seed)))
+  } else {
+    :computer(:galileo)
+  }
+
+  // Each player needs every roll that finds their ramp with an empty section.
+  var game = Game(deal.course(number), deal.rolls(number), second), yours = 0, rivals = 0
+  for move in any_plan(your_seed) {
+    if game.is_built() { break }
+    if not game.yours.is_full() { yours += 1 }
+    if not game.rivals.is_full() { rivals += 1 }
+    expect game.play(move)
+  }
+
+  expect game.race()?.filled_on == some(FilledOn { yours, rivals })
+}

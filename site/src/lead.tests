@@ -1,4 +1,5 @@
 import ./physics { Course }
+import ./race { filled_together }
 import ./ramp { Drops }
 
 test "the graph's curve runs from nothing at the start to the lead at the finish" (
@@ -6,7 +7,7 @@ test "the graph's curve runs from nothing at the start to the lead at the finish
   yours: Drops,
   rivals: Drops,
 ) {
-  race = Race(course, yours, rivals)
+  race = Race(course, yours, rivals, filled_together)
   curve = samples(race)
   expect curve.first() == some(Sample { along: 0.0, lead_ms: 0.0 })
   expect curve.last() == some(Sample { along: 8.0, lead_ms: F64(race.lead_ms()) })
@@ -18,7 +19,7 @@ test "the curve steps at the end of a section by just the bonuses that were earn
   yours: Drops,
   rivals: Drops,
 ) {
-  race = Race(course, yours, rivals)
+  race = Race(course, yours, rivals, filled_together)
   curve = samples(race)
   for section in 0..section_count {
     at_end = curve.filter(sample => sample.along == F64(section + 1))

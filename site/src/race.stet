@@ -1,14 +1,16 @@
 // Two finished ramps, compared.
 import ./physics { Course, Run }
-import ./ramp { Drops, Section, section_count }
+import ./ramp { Drops, FillingRoll, Section, section_count }
 
 pub type Outcome = won | lost | tied
 
-pub data Race { course: Course, yours: Run, rivals: Run }
+pub data FilledOn { yours: FillingRoll, rivals: FillingRoll }
 
-pub fn Race.new(course: Course, yours: Drops, rivals: Drops) -> Race {
+pub data Race { course: Course, yours: Run, rivals: Run, filled_on: FilledOn }
+
+pub fn Race.new(course: Course, yours: Drops, rivals: Drops, filled_on: FilledOn) -> Race {
   claim never panics
-  claim result.course == course
+  claim result.course == course and result.filled_on == filled_on
 
   // Each ball runs down its own player's ramp.
   claim result.yours == physics.run(course, yours) and result.rivals == physics.run(course, rivals)
@@ -16,7 +18,7 @@ pub fn Race.new(course: Course, yours: Drops, rivals: Drops) -> Race {
   // Identical ramps always tie.
   claim if yours == rivals { result.outcome() == :tied }
 
-  Race { course, yours: physics.run(course, yours), rivals: physics.run(course, rivals) }
+  Race { course, yours: physics.run(course, yours), rivals: physics.run(course, rivals), filled_on }
 }
 
 // How much sooner your ball finishes. It's negative if the rival's is first.
@@ -51,7 +53,13 @@ pub proof fn gains_follow_the_lead(race: Race, last: Section) {
 }
 
 // A ramp that wins in your lane would also win in the rival's.
-pub proof fn neither_lane_is_favored(course: Course, first: Drops, second: Drops) {
-  claim (Race(course, first, second).outcome() == :won)
-    == (Race(course, second, first).outcome() == :lost)
+pub proof fn neither_lane_is_favored(
+  course: Course,
+  first: Drops,
+  second: Drops,
+  filled_on: FilledOn,
+) {
+  spec swapped = FilledOn { yours: filled_on.rivals, rivals: filled_on.yours }
+  claim (Race(course, first, second, filled_on).outcome() == :won)
+    == (Race(course, second, first, swapped).outcome() == :lost)
 }

@@ -19,6 +19,15 @@ pub fn Move.from_symbol(symbol: u8) -> Move? {
   if symbol == 'D' { :discard } else { :place(try Section.of(Int(symbol) - '1')) }
 }
 
+// The roll that fills a ramp, counted from 1.
+pub type FillingRoll = Int where section_count <= it <= section_count + max_discards
+
+// For moves that fill a ramp, the roll that placed the last number. Later discards don't matter.
+pub fn filling_roll(moves: [Move]) -> FillingRoll {
+  last = moves.find_last_where(move => move != :discard) else panic("a full ramp has numbers")
+  last + 1
+}
+
 // The drops of a finished ramp, from the start to the finish.
 pub type Drops = List<Face> where it.size == section_count
 

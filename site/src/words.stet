@@ -3,7 +3,7 @@ import ./game { Turn }
 import ./lead
 import ./opponent { Opponent }
 import ./physics { Course, Crossing, Energy, Run, Surface }
-import ./race { Race }
+import ./race { FilledOn, Race }
 import ./ramp { Drops, Section }
 
 pub fn seconds(ms: Int) -> Text { "{(F64(ms) / 1000.0).to_fixed(3)} s" }
@@ -67,8 +67,9 @@ pub proof fn ties_are_told_apart(
   course: Course,
   yours: Drops,
   rivals: Drops,
+  filled_on: FilledOn,
 ) {
-  spec finished = Race(course, yours, rivals)
+  spec finished = Race(course, yours, rivals, filled_on)
   claim (story(rival, finished, watched: watched) == "Identical ramps always tie.")
     == (yours == rivals)
   claim (story(rival, finished, watched: watched) == "The ramps differ, but not by a millisecond.")
