@@ -30,10 +30,10 @@ pub fn known_until(race: Race, clock_ms: F64) -> F64 {
   min(motion.along_at(race.yours, clock_ms), motion.along_at(race.rivals, clock_ms))
 }
 
-// Where the winner gained the most. A tie has no such section.
+// Where the winner gained the most. A race with equal times has no such section.
 pub fn deciding_section(race: Race) -> Section? {
   claim never panics
-  claim (result is none) == (race.outcome() == :tied)
+  claim (result is none) == (race.lead_ms() == 0)
 
   // The winner did gain time there, and gained no more anywhere else.
   claim if result is some(section) and race.outcome() == :won {

@@ -15,7 +15,7 @@ pub fn Race.new(course: Course, yours: Drops, rivals: Drops, filled_on: FilledOn
   // Each ball runs down its own player's ramp.
   claim result.yours == physics.run(course, yours) and result.rivals == physics.run(course, rivals)
 
-  // Identical ramps always tie.
+  // Identical ramps always tie, whenever they were filled.
   claim if yours == rivals { result.outcome() == :tied }
 
   Race { course, yours: physics.run(course, yours), rivals: physics.run(course, rivals), filled_on }
@@ -33,11 +33,24 @@ pub fn Race.gain_ms(self, section: Section) -> Int {
 
 pub fn Race.outcome(self) -> Outcome {
   claim never panics
-  claim (result == :won) == (@yours.total_ms() < @rivals.total_ms())
-  claim (result == :lost) == (@yours.total_ms() > @rivals.total_ms())
 
-  lead = @lead_ms()
+  // A ball that's faster, even by a millisecond, wins.
+  claim if @yours.total_ms() < @rivals.total_ms() { result == :won }
+  claim if @yours.total_ms() > @rivals.total_ms() { result == :lost }
+
+  // Between equal times, the ramp that was filled first wins, unless the ramps are identical.
+  claim if @yours.total_ms() == @rivals.total_ms() {
+    (result == :won) == (@yours != @rivals and @filled_on.yours < @filled_on.rivals)
+      and (result == :lost) == (@yours != @rivals and @filled_on.yours > @filled_on.rivals)
+  }
+
+  lead = if @has_tie_break() { @filled_on.rivals - @filled_on.yours } else { @lead_ms() }
   if lead > 0 { :won } else if lead < 0 { :lost } else { :tied }
+}
+
+// Whether the tie-break settles this race. Identical ramps always tie, so it leaves them alone.
+pub fn Race.has_tie_break(self) -> Bool {
+  @lead_ms() == 0 and @yours != @rivals and @filled_on.yours != @filled_on.rivals
 }
 
 // The graph accounts for every millisecond of the lead.

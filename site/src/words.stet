@@ -37,10 +37,16 @@ pub fn rivals_move(rival: Opponent, turn: Turn) -> Text {
 
 // `watched` names the player in your lane, if that isn't you.
 pub fn verdict(rival: Opponent, finished: Race, watched: Text? = none) -> Text {
+  margin = if finished.has_tie_break() {
+    "on the tie-break"
+  } else {
+    "by {seconds(finished.lead_ms().abs())}"
+  }
+
   match finished.outcome() {
-    :won if watched is some(name) => "{name} wins by {seconds(finished.lead_ms())}"
-    :won => "You win by {seconds(finished.lead_ms())}"
-    :lost => "{rival.title()} wins by {seconds(-finished.lead_ms())}"
+    :won if watched is some(name) => "{name} wins {margin}"
+    :won => "You win {margin}"
+    :lost => "{rival.title()} wins {margin}"
     :tied => "A dead heat"
   }
 }
@@ -50,6 +56,7 @@ pub fn story(rival: Opponent, finished: Race, watched: Text? = none) -> Text {
   claim never panics
 
   if finished.yours == finished.rivals { return "Identical ramps always tie." }
+  if finished.has_tie_break() { return tie_break_story(rival, finished, watched) }
   section =
     lead.deciding_section(finished) else return "The ramps differ, but not by a millisecond."
   if finished.outcome() == :won {
@@ -74,6 +81,19 @@ pub proof fn ties_are_told_apart(
     == (yours == rivals)
   claim (story(rival, finished, watched: watched) == "The ramps differ, but not by a millisecond.")
     == (yours != rivals and finished.outcome() == :tied)
+}
+
+// The winner is named first.
+fn tie_break_story(rival: Opponent, finished: Race, watched: Text?) -> Text {
+  (you, your) = if watched is some(name) { (name, "their") } else { ("you", "your") }
+  (yours, rivals) = (finished.filled_on.yours, finished.filled_on.rivals)
+  fillings = if finished.outcome() == :won {
+    "{you} filled {your} ramp on roll {yours}, and {rival.title()} on roll {rivals}"
+  } else {
+    "{rival.title()} filled their ramp on roll {rivals}, and {you} on roll {yours}"
+  }
+
+  "The times are equal, but {fillings}."
 }
 
 fn winners_story(name: Str, course: Course, winner: Run, loser: Run, section: Section) -> Text {
