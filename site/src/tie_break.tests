@@ -1,6 +1,7 @@
 // Races with equal times, on the page.
 import test_tabs { BrowserTab, css, wait }
-import ./playing { finish_game, open_game, row }
+import ./links { result_code }
+import ./playing { challenge, challenge_button, finish_game, open_game, open_link, row, send }
 
 with test_tabs
 
@@ -88,4 +89,92 @@ test "identical ramps tie, though one was filled a roll later" {
     "4.512 s",
     "Against Bernoulli: 0 won, 0 lost, 1 tied",
   ]
+}
+
+// Each of these runs 4.653 s.
+const anns_moves = "12345678"
+const bobs_moves = "d1234568d7"
+
+const ann_wins: List<Text> = [
+  "Ann wins on the tie-break",
+  "The times are equal, but Ann filled their ramp on roll 8, and Bob on roll 10.",
+]
+
+fn watch(link: Str) -> BrowserTab {
+  watcher = open_link(link, browser: "watcher")
+  watcher.click("Skip to the finish")
+  watcher
+}
+
+fn watched_result(verdict: List<Text>) -> List<Text> {
+  verdict + ["4.653 s", "4.653 s", "Against friends: 0 won, 0 lost"]
+}
+
+test "a challenger wins on the tie-break, for whoever answers and for a watcher" {
+  set_time_limit(120s)
+  ann = open_game()
+  finish_game(ann, anns_moves)
+  ann.type("Your name", "Ann")
+  bob = open_link(send(ann, challenge_button), browser: "bob")
+  finish_game(bob, bobs_moves)
+  expect shown_result(bob) == [
+    "Ann wins on the tie-break",
+    "The times are equal, but Ann filled their ramp on roll 8, and you on roll 10.",
+    "4.653 s",
+    "4.653 s",
+    "Against friends: 0 won, 1 lost",
+  ]
+
+  bob.type("Your name", "Bob")
+  watcher = watch(send(bob, "Send the result"))
+  expect shown_result(watcher) == watched_result(ann_wins) and verdict_color(watcher) == ["rival"]
+}
+
+test "the same player wins if the other one sent the challenge" {
+  set_time_limit(120s)
+  ann = open_link(challenge("Bob", bobs_moves))
+  finish_game(ann, anns_moves)
+  expect shown_result(ann) == [
+    "You win on the tie-break",
+    "The times are equal, but you filled your ramp on roll 8, and Bob on roll 10.",
+    "4.653 s",
+    "4.653 s",
+    "Against friends: 1 won, 0 lost",
+  ]
+
+  ann.type("Your name", "Ann")
+  watcher = watch(send(ann, "Send the result"))
+  expect shown_result(watcher) == watched_result(ann_wins) and verdict_color(watcher) == ["you"]
+}
+
+test "friends have a dead heat if they filled their ramps together, or built the same one" {
+  (moves, explanation) = each(
+    ("12345768", "The ramps differ, but not by a millisecond."),
+    ("12d45678d3", "Identical ramps always tie."),
+  )
+
+  bob = open_link(challenge("Ann", anns_moves + "dd"))
+  finish_game(bob, moves)
+  expect shown_result(bob)
+    == ["A dead heat", explanation, "4.653 s", "4.653 s", "Against friends: 0 won, 0 lost, 1 tied"]
+}
+
+test "a result from before the tie-break is settled by it, with or without its spare discards" {
+  code = result_code(anns_moves + each("dd", ""), bobs_moves)
+  expect shown_result(watch("/?f={code}")) == watched_result(ann_wins)
+}
+
+test "a race that was recorded as a tie before the tie-break stays one in the record" {
+  tab = open_game()
+  moves = [5, 0, 2, 6, 1, 4, 3, 7].map(section => "\{\"place\":{section}}").join(",")
+  tab.store(:tab, "game", `{"number":3,"rival":"bernoulli","moves":[` + moves + `,"discard"]}`)
+  tab.store(
+    :local,
+    "record",
+    `{"tallies":{"bernoulli":{"won":0,"lost":0,"tied":1}},"recent_games":[3]}`,
+  )
+  tab.visit("/")
+  tab.click("Skip to the finish")
+  expect tab.texts(css("h2, .record"))
+    == ["You win on the tie-break", "Against Bernoulli: 0 won, 0 lost, 1 tied"]
 }
