@@ -59,6 +59,8 @@
 .panel footer { display: grid; justify-items: center; gap: 0.25rem; margin-top: auto; padding-top: 0.75rem; border-top: 1px solid var(--border); color: var(--muted-foreground) }
 .name { display: flex; align-items: center; gap: 0.5rem; max-width: 100%; white-space: nowrap }
 .name input { min-width: 0 }
+.answer { display: grid; grid-template-columns: minmax(0, 1fr) auto; align-items: end; gap: 0.5rem; white-space: nowrap }
+.answer .name { flex-direction: column; align-items: stretch; gap: 0.125rem }
 .seen { margin: -0.4rem 0; color: var(--player); font-weight: 700 }
 
 /* The panel scrolls in a short window, but its links stay in sight. */

@@ -19,9 +19,15 @@ pub view Footer() {
       if tally.tied > 0 { ", {tally.tied} tied" }
     </span>
     if session.knows_own_result {
-      <NameField/>
       if session.current.rival is :friend(challenger) {
-        <button class="link" on.click={await send_result(challenger)}>"Send the result"</button>
+        <div class="answer">
+          <NameField/>
+          <button class="primary" on.click={await send_result(challenger)}>
+            "Send the result"
+          </button>
+        </div>
+      } else {
+        <NameField/>
       }
     }
     <button class="link" on.click={await send_challenge()}>

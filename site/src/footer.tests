@@ -72,3 +72,36 @@ test "the buttons that follow a friend's race are all in sight in a short window
   retry = bob.bounding_box("Retry these rolls")
   expect retry.y + retry.height <= footer.y and footer.y + footer.height <= panel.y + panel.height
 }
+
+test "the bright button sends the result after your race against a friend, and otherwise plays new rolls" {
+  set_time_limit(120s)
+  bright = css("button.primary")
+  tab = open_game()
+  finish_game(tab, winning_moves)
+  expect tab.texts(bright) == ["Play new rolls"]
+
+  tab.visit(challenge("Ann", "12345678"))
+  finish_game(tab, "d1234568d7")
+  expect tab.texts(bright) == ["Send the result"] and tab.is_visible("Play new rolls")
+
+  tab.visit(send(tab, "Send the result"))
+  tab.click("Skip to the finish")
+  expect tab.texts(bright) == ["Play new rolls"]
+}
+
+test "the button that sends a result is next to the name's field, and needs no scrolling" {
+  set_time_limit(120s)
+  bob = open_link(challenge(each("Ann", "WWWWWWWWWWWWWWWW"), "12345678"))
+  bob.resize(1280, 800)
+  for move in "d1234568d7".chars { bob.press("{move}") }
+  wait(9s)
+
+  (button, field) = (bob.bounding_box("Send the result"), bob.bounding_box(css(".name input")))
+  panel = bob.bounding_box(css(".panel"))
+  expect panel.y <= button.y and button.y + button.height <= panel.y + panel.height <= 800.0
+  expect button.x + button.width <= panel.x + panel.width <= 1280.0
+  expect button.y == field.y and 0.0 < button.x - (field.x + field.width) < 16.0
+
+  bob.resize(360, 640)
+  expect not bob.overflows_horizontally(css("html, .panel"))
+}

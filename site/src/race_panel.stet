@@ -70,6 +70,9 @@ view Hindsight(your_ms: Int) {
 }
 
 view Afterward() {
+  // After your own race against a friend, the bright button is the footer's "Send the result".
+  has_result_to_send = session.knows_own_result and session.current.rival is :friend(_)
+
   <div class="afterward">
     <div class="replay">
       <button class="small" on.click={playback.watch_again()}>"Watch again"</button>
@@ -85,7 +88,10 @@ view Afterward() {
     if session.watched is none {
       <button on.click={session.retry()}>"Retry these rolls"</button>
     }
-    <button class="primary" on.click={session.start_new(session.computer_rival)}>
+    <button
+      class.primary={not has_result_to_send}
+      on.click={session.start_new(session.computer_rival)}
+    >
       "Play new rolls"
     </button>
   </div>
