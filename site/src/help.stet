@@ -24,6 +24,11 @@ pub view Help(on.close) {
           "gives your speed there, counting each empty section as a {assumed_drop}. Some bonuses "
           "cost more than they pay."
         </dd>
+        <dt class="you">"The tie-break"</dt>
+        <dd>
+          "If the times are equal, whoever filled their ramp on the earlier roll wins. It's a dead "
+          "heat if you both filled yours on the same roll, and identical ramps always tie."
+        </dd>
         <dt class="rival">"A computer rival"</dt>
         <dd>
           "It makes up future rolls, and takes the move that averages fastest. It never sees the real ones."
