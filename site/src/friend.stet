@@ -34,5 +34,14 @@ pub proof fn next_move_is_allowed(plan: Plan, turn: Size, built: Ramp, rolls: Ro
   prove plan[..turn].count(move => move == next) < plan.count(move => move == next)
 }
 
+// A game may end before a plan's spare discards, which doesn't change when the ramp was filled.
+pub proof fn plan_is_filled_on(plan: Plan, played: [Move], roll: Int) {
+  require played.size <= roll_count and every i in 0..played.size { played[i] == plan[i] }
+  require ramp.is_filled_on(played, roll)
+  claim roll == ramp.filling_roll(plan)
+
+  prove played[..roll] == plan[..roll]
+}
+
 pub data Friend { name: Text, plan: Plan, had_seen_rolls: Bool }
 pub Friend is Json

@@ -36,9 +36,15 @@ pub type Game {
   claim @turns.size <= roll_count
   claim every i in 0..@turns.size { @turns[i].roll == @rolls[i] }
 
-  // A friend's ramp has their moves for the rolls that you've played, and no later ones.
+  // Each ramp is what its player's moves in the turns have made it.
   claim @yours.is_built_by(@turns.map(turn => turn.your_move), @rolls)
+  claim @rivals.is_built_by(@turns.map(turn => turn.rivals_move), @rolls)
+
+  // A friend's ramp has their moves for the rolls that you've played, and no later ones.
   claim if @rival is :friend(sender) { @rivals.is_built_by(sender.plan[..@turns.size], @rolls) }
+  claim if @rival is :friend(sender) {
+    every i in 0..@turns.size { @turns[i].rivals_move == sender.plan[i] }
+  }
 
 pub fn Game.new(course: Course, rolls: Rolls, second: Opponent) -> Game {
   claim result.course == course and result.rolls == rolls and result.rival == second
@@ -150,6 +156,12 @@ pub fn Game.race(self) -> Race? {
     }
   }
 
+  // The tie-break goes by the roll on which each player placed their own last number.
+  claim if result is some(race) {
+    ramp.is_filled_on(@turns.map(turn => turn.your_move), race.filled_on.yours)
+      and ramp.is_filled_on(@turns.map(turn => turn.rivals_move), race.filled_on.rivals)
+  }
+
   (your_drops, rivals_drops) = (try @yours.finished(), try @rivals.finished())
   filled_on = FilledOn {
     yours: ramp.filling_roll(@your_moves()),
@@ -191,6 +203,44 @@ pub proof fn watcher_sees_the_same_race(answered: Game, watched: Game, plan: Pla
   claim watched.yours.sections == answered.yours.sections
   claim watched.rivals.sections == answered.rivals.sections
   claim watched.race() == answered.race()
+
+  prove watched.yours.sections == answered.yours.sections
+  prove watched.rivals.sections == answered.rivals.sections
+
+  if answered.rival is :friend(sender) {
+    filled_as_planned(answered, plan, sender)
+    filled_as_planned(watched, plan, sender)
+  }
+}
+
+// Two friends who make the same moves get the same winner, whichever of them sent the challenge.
+pub proof fn either_friend_may_send(anns_game: Game, bobs_game: Game, ann: Friend, bob: Friend) {
+  require anns_game.is_built() and anns_game.your_plan() == some(ann.plan)
+  require bobs_game.is_built() and bobs_game.your_plan() == some(bob.plan)
+  require anns_game.rival == :friend(bob) and bobs_game.rival == :friend(ann)
+  require anns_game.course == bobs_game.course and anns_game.rolls == bobs_game.rolls
+
+  spec (anns, bobs) = (anns_game.race()?.outcome(), bobs_game.race()?.outcome())
+  claim (anns == some(:won)) == (bobs == some(:lost))
+  claim (anns == some(:lost)) == (bobs == some(:won))
+
+  filled_as_planned(anns_game, ann.plan, bob)
+  filled_as_planned(bobs_game, bob.plan, ann)
+  friend_races_their_own_ramp(anns_game, bobs_game, ann)
+  friend_races_their_own_ramp(bobs_game, anns_game, bob)
+}
+
+// Between friends, the two plans alone say when the ramps were filled.
+proof fn filled_as_planned(game: Game, plan: Plan, sender: Friend) {
+  require game.is_built() and game.rival == :friend(sender)
+  require every i in 0..game.turns.size { game.turns[i].your_move == plan[i] }
+  claim game.race()?.filled_on.yours == some(ramp.filling_roll(plan))
+  claim game.race()?.filled_on.rivals == some(ramp.filling_roll(sender.plan))
+
+  if game.race() is some(race) {
+    friend.plan_is_filled_on(plan, game.your_moves(), race.filled_on.yours)
+    friend.plan_is_filled_on(sender.plan, game.rivals_moves(), race.filled_on.rivals)
+  }
 }
 
 // Whoever has followed a plan so far can make its next move.

@@ -24,8 +24,21 @@ pub type FillingRoll = Int where section_count <= it <= section_count + max_disc
 
 // For moves that fill a ramp, the roll that placed the last number. Later discards don't matter.
 pub fn filling_roll(moves: [Move]) -> FillingRoll {
+  require moves.size <= section_count + max_discards
+  require moves.count(move => move != :discard) == section_count
+  claim never panics
+  claim is_filled_on(moves, result)
+
   last = moves.find_last_where(move => move != :discard) else panic("a full ramp has numbers")
   last + 1
+}
+
+// Whether these moves place their eighth number on this roll, and none after it.
+pub spec fn is_filled_on(moves: [Move], roll: Int) -> Bool {
+  1 <= roll <= moves.size
+    and moves[roll - 1] is :place(_)
+    and moves[..roll].count(move => move != :discard) == 8
+    and every later in roll..moves.size { moves[later] == :discard }
 }
 
 // The drops of a finished ramp, from the start to the finish.
