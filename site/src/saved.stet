@@ -70,6 +70,8 @@ pub fn Progress.replayed(self) -> Game {
   var restored = Game(deal.course(@number), deal.rolls(@number), @opponent())
   for turn, move in @moves {
     invariant restored.turns.size == turn
+
+    // The game so far has just the saved moves, in their order.
     invariant every i in 0..turn { restored.turns[i].your_move == @moves[i] }
 
     if not restored.play(move) { break }
