@@ -31,7 +31,7 @@ A ball that's faster, even by a millisecond, wins. When the times are equal, the
 
 - A ramp is filled on roll 8, 9 or 10, when its last number is placed. Spare discards that are spent afterward don't matter.
 - It's still a dead heat if both ramps were filled on the same roll, or if they're identical, whenever they were filled.
-- It applies against the computer, against a friend and in a watched result, however old the link is. It doesn't matter who sent the challenge.
+- It applies against the computer, against a friend and in a watched result, however old the link is, so an old result may name a winner where its sender saw a dead heat. It doesn't matter who sent the challenge.
 - The record counts it as a win or a loss. A tie that's already in a record stays there, even if the tie-break now settles that race.
 
 ## Playing a friend
@@ -88,16 +88,18 @@ These are **proved** for every course, every sequence of rolls and every way of 
 | A placed number never moves. A roll goes into the section that you chose, and a move that's refused changes nothing. | game.stet, ramp.stet |
 | Until the race, any empty section may be chosen, and both discards may be spent. Nobody discards more than two rolls, is left without a move, or runs out of rolls. | game.stet, ramp.stet |
 | Each ball runs down its own player's ramp, on the same course. | game.stet, race.stet |
-| Identical ramps always tie. The lower time wins, and neither lane is favored. | game.stet, race.stet |
+| Identical ramps always tie, whenever they were filled. The lower time wins, even by a millisecond, and neither lane is favored. | game.stet, race.stet |
+| If different ramps have equal times, the one that was filled on the earlier roll wins, and they tie if that's the same roll. It's the roll on which that player placed their eighth number. Putting the tie-break into words is only tested. | race.stet, game.stet, ramp.stet |
+| Two friends who make the same moves get the same winner, whichever of them sent the challenge. | game.stet |
 | The computer doesn't see the real rolls: its move is the same whatever the rolls to come are, and whatever you've played. | game.stet |
 | The computer has a forecast for every legal move, and plays one that no other forecast beats. Working them out from the futures is only tested. | game.stet, rival.stet |
 | Given the same course and rolls, a friend's finished ramp is exactly the one that they built, and their ball runs just as it did for them. Any full ramp can be sent. | game.stet |
 | A friend's ramp holds their moves for just the rolls that you've played, and their turns have no forecasts. That the page shows no more is only tested. | game.stet |
-| Replaying a result finishes both ramps, and gives the very race that its sender saw. | game.stet, saved.stet |
+| Replaying a result finishes both ramps, and gives the very race that its sender saw, with the same winner. | game.stet, saved.stet |
 | A link's code reads back with its game's number and each player's moves. Whatever a code holds, moves that are read from it fill each section once and discard twice, and each is allowed in its turn. Getting a game into a link, and from the address onto the screen, is only tested. | links.stet, friend.stet, game.stet |
 | A ball starts from rest, gains just its drop's energy, loses half in a rough section and none elsewhere, and never stops. It's paid a slow zone's bonus if it stays within the limit, and never otherwise. A section takes its length over the mean of the ball's speeds at its ends, and the ball's time is its sections' times less its bonuses. | physics.stet |
 | A bonus that's called yours is paid, and one that's out of reach isn't, however the ramp is finished. Any other could go either way, for some rolls. During a preview, that's said of the ramp with the previewed roll in it. | outlook.stet |
-| The sections' gains add up to the lead, at the end of every section. The section that's picked as deciding is one where the winner gained the most. Naming the cause, and putting it into words, is only tested. | race.stet, lead.stet |
+| The sections' gains add up to the lead, at the end of every section. In a race that's won on time, the section that's picked as deciding is one where the winner gained the most. Naming the cause, and putting it into words, is only tested. | race.stet, lead.stet |
 | A race is explained with "Identical ramps always tie" just when the ramps are identical. | words.stet |
 | The ramp in hindsight is made from the ten rolls, and no ramp that's made from them is faster. | hindsight.stet |
 | The record adds a result once, to the right column against the right rival, unless that game is among the last 200 that it saw. Friends count as one rival, and noting a watched game changes no tally. When the page does either is only tested. | record.stet |
