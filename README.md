@@ -80,7 +80,9 @@ A move is a section's number, or D for a discard. The page always writes ten, en
 
 ## The rules that it keeps
 
-These are **proved** for every course, every sequence of rolls and every way of playing. Each proof stops at the value that a function returns, and none covers what the page draws from it.
+These are **proved** for every course, every sequence of rolls and every way of playing. The proofs cover the game's rules and calculations. The page around them is only tested: turning clicks and keys into moves and previews, storing and loading saves, getting a game into a link and back onto the screen, choosing when to update the record, and drawing or wording the answers.
+
+A time here is the one on the clock, which adds up sections that are each rounded to the millisecond. Unrounded, the loser of a very close race may be a few milliseconds faster.
 
 | Rule | Claims in site/src |
 |-|-|
@@ -89,22 +91,22 @@ These are **proved** for every course, every sequence of rolls and every way of 
 | Until the race, any empty section may be chosen, and both discards may be spent. Nobody discards more than two rolls, is left without a move, or runs out of rolls. | game.stet, ramp.stet |
 | Each ball runs down its own player's ramp, on the same course. | game.stet, race.stet |
 | Identical ramps always tie, whenever they were filled. The lower time wins, even by a millisecond, and neither lane is favored. | game.stet, race.stet |
-| If different ramps have equal times, the one that was filled on the earlier roll wins, and they tie if that's the same roll. It's the roll on which that player placed their eighth number. Putting the tie-break into words is only tested. | race.stet, game.stet, ramp.stet |
-| Two friends who make the same moves get the same winner, whichever of them sent the challenge. | game.stet |
+| If different ramps have equal times, the one that was filled on the earlier roll wins, and they tie if that's the same roll. A ramp is filled when its eighth number is placed. | race.stet, game.stet, ramp.stet |
+| Between two friends, the winner depends on their moves, and not on who sent the challenge. | game.stet |
 | The computer doesn't see the real rolls: its move is the same whatever the rolls to come are, and whatever you've played. | game.stet |
-| The computer has a forecast for every legal move, and plays one that no other forecast beats. Working them out from the futures is only tested. | game.stet, rival.stet |
+| The computer has a forecast for every legal move, and plays one that no other forecast beats. How a forecast is worked out is only tested. | game.stet, rival.stet |
 | Given the same course and rolls, a friend's finished ramp is exactly the one that they built, and their ball runs just as it did for them. Any full ramp can be sent. | game.stet |
-| A friend's ramp holds their moves for just the rolls that you've played, and their turns have no forecasts. That the page shows no more is only tested. | game.stet |
+| A friend's ramp holds their moves for just the rolls that you've played, and their turns have no forecasts. | game.stet |
 | Replaying a result finishes both ramps, and gives the very race that its sender saw, with the same winner. | game.stet, saved.stet |
-| A link's code reads back with its game's number and each player's moves. Whatever a code holds, moves that are read from it fill each section once and discard twice, and each is allowed in its turn. Getting a game into a link, and from the address onto the screen, is only tested. | links.stet, friend.stet, game.stet |
+| A link gives back the game's number and the moves that were put into it. However it's edited, a link that's accepted has only legal moves, which fill each section once and discard twice. | links.stet, friend.stet, game.stet |
 | A ball starts from rest, gains just its drop's energy, loses half in a rough section and none elsewhere, and never stops. It's paid a slow zone's bonus if it stays within the limit, and never otherwise. A section takes its length over the mean of the ball's speeds at its ends, and the ball's time is its sections' times less its bonuses. | physics.stet |
-| A bonus that's called yours is paid, and one that's out of reach isn't, however the ramp is finished. Any other could go either way, for some rolls. During a preview, that's said of the ramp with the previewed roll in it. | outlook.stet |
-| The sections' gains add up to the lead, at the end of every section. In a race that's won on time, the section that's picked as deciding is one where the winner gained the most. Naming the cause, and putting it into words, is only tested. | race.stet, lead.stet |
+| A bonus that's called yours is paid, and one that's out of reach isn't, however the ramp is finished. Any other could still be won or missed, depending on the numbers in the empty sections. A previewed roll counts as placed. | outlook.stet |
+| The sections' gains add up to the lead, at the end of every section. In a race that's won on time, the section that's picked as deciding is one where the winner gained the most. Naming the cause is only tested. | race.stet, lead.stet |
 | A race is explained with "Identical ramps always tie" just when the ramps are identical. | words.stet |
 | The ramp in hindsight is made from the ten rolls, and no ramp that's made from them is faster. | hindsight.stet |
-| The record adds a result once, to the right column against the right rival, unless that game is among the last 200 that it saw. Friends count as one rival, and noting a watched game changes no tally. When the page does either is only tested. | record.stet |
-| Replaying a save gives its course and rival, and your moves in order with their rolls, up to any that isn't allowed. Writing the save and reading it are only tested. | saved.stet |
-| Dealing a game never panics. Playing a turn, working out a race and replaying any saved list of moves always end, and never panic. So does the search in hindsight, given a stack that holds its nine calls. Running out of memory isn't covered. | deal.stet, game.stet, race.stet, saved.stet, hindsight.stet |
+| The record adds a result once, to the right column against the right rival, unless that game is among the last 200 that it saw. Friends count as one rival, and marking a game as seen changes no tally. The proof counts the 200 by when each was *first* seen, so a game that you've just seen again may still be forgotten (bug 1 in REVIEWS.md). | record.stet |
+| Replaying a save gives its course, rolls and rival, and your moves in order. If it has a move that isn't allowed, it stops just before that one. | saved.stet |
+| Dealing a game never crashes. Playing a turn, working out a race, replaying any saved moves and finding the ramp in hindsight never crash or hang. Running out of memory or stack isn't covered. | deal.stet, game.stet, race.stet, saved.stet, hindsight.stet |
 
 These are **only tested**:
 
