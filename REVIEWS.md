@@ -10,7 +10,7 @@ Moves are written as in README.md. Game 3 rolls 5, 4, 2, 4, 3, 3, 2, 5, 6, 2.
 
 All of it was on the built page, in Chromium.
 
-- Sixty races between friends on different courses, half of them with equal times and a quarter a millisecond apart, against a separate model. The clocks, winner, record and graph's figures agreed, and so did a watcher's verdict with either player as the sender. In eight of them, hindsight matched a search of every ramp.
+- Sixty races between friends on different courses, half of them with equal times, against a separate model. The clocks, winner, record and graph's figures agreed, and so did a watcher's verdict with either player as the sender. In eight of them, hindsight matched a search of every ramp.
 - The ticket's cases 1 to 5, held keys, double clicks, scrubbing, and sending or reloading twice.
 - Two tabs at once, Back to a page whose record had changed meanwhile, a link that arrives while the rival is finishing, a reload under its question, and a corrupt record, rival or name in storage.
 - Links that are cut, padded, deeply nested, out of range or illegal, and a browser that refuses the clipboard.
