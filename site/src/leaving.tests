@@ -1,0 +1,112 @@
+// Leaving a race against a friend before its result has been sent.
+import test_tabs { BrowserTab, css, wait }
+import ./links { result_code }
+import ./playing {
+  challenge, challenge_button, finish_game, losing_moves, open_game, open_link, play, row, send,
+  winning_moves,
+}
+
+with test_tabs
+
+const question = "Leave without sending the result?"
+
+fn anns_challenge() -> Text { challenge("Ann", "12345678") }
+
+fn stay(tab: BrowserTab) {
+  expect tab.is_visible(question) and tab.is_visible("Leave it")
+  tab.click("Stay")
+  expect row(tab, "you") == "52422433" and row(tab, "rival") == "54243325"
+}
+
+fn expect_new_rolls_unasked(tab: BrowserTab) {
+  tab.click("Play new rolls")
+  expect tab.count(css("dialog")) == 0 and row(tab, "you") == "........"
+}
+
+fn friends_tally(tab: BrowserTab) -> List<Text> {
+  tab.visit(anns_challenge())
+  tab.texts(css(".record"))
+}
+
+test "a counted race against a friend asks before it's replaced, until its result is sent" {
+  set_time_limit(120s)
+  bob = open_link(anns_challenge())
+  play(bob, winning_moves)
+  bob.press("n")
+  stay(bob)
+
+  for round in 0..3 {
+    if round == 1 { bob.reload() }
+    bob.click("Skip to the finish")
+    if round == 2 { bob.click(challenge_button) }
+    for button in ["Retry these rolls", "Play new rolls", "New game", "Newton hard"] {
+      bob.click(button)
+      stay(bob)
+    }
+
+    bob.visit("/?game=7&rival=newton")
+    stay(bob)
+  }
+
+  bob.visit(anns_challenge())
+  expect bob.count(css("dialog")) == 0
+  bob.click("Skip to the finish")
+  bob.type("Your name", "Bob")
+  watcher = open_link(send(bob, "Send the result"), browser: "watcher")
+  watcher.click("Skip to the finish")
+  expect watcher.texts(css(".seen, h2")) == ["Bob wins by 0.369 s"]
+
+  expect_new_rolls_unasked(bob)
+  expect bob.texts(css(".record")) == ["Against Galileo: 0 won, 0 lost"]
+  expect friends_tally(bob) == ["Against friends: 1 won, 0 lost"]
+}
+
+test "a result stays sent through a reload, but the next one has to be sent too" {
+  set_time_limit(120s)
+  bob = open_link(anns_challenge())
+  finish_game(bob, winning_moves)
+  bob.click("Send the result")
+  bob.reload()
+  bob.click("Skip to the finish")
+  expect_new_rolls_unasked(bob)
+
+  bob.store(:local, "record", none)
+  bob.visit(anns_challenge())
+  play(bob, winning_moves)
+  bob.click("New game")
+  stay(bob)
+}
+
+test "an unsent result goes if you say so, and its retry doesn't ask" {
+  set_time_limit(120s)
+  bob = open_link(anns_challenge())
+  finish_game(bob, winning_moves)
+  bob.click("Retry these rolls")
+  bob.click("Leave it")
+  expect bob.is_visible("Roll 1 is a 5") and bob.texts(css(".owner")) == ["You", "Ann"]
+  finish_game(bob, winning_moves)
+  expect_new_rolls_unasked(bob)
+  expect friends_tally(bob) == ["Against friends: 1 won, 0 lost"]
+}
+
+test "a race against the computer doesn't ask, and nor does a watched result" {
+  first = open_game()
+  finish_game(first, winning_moves)
+  expect_new_rolls_unasked(first)
+
+  watcher = open_link("/?f={result_code(losing_moves, winning_moves)}", browser: "watcher")
+  watcher.click("Skip to the finish")
+  expect_new_rolls_unasked(watcher)
+}
+
+test "agreeing to leave an unfinished game doesn't give up a race that has started meanwhile" {
+  bob = open_link(challenge("Ann", winning_moves))
+  play(bob, "12345678")
+  if each(true, false) { bob.press("n") } else { bob.visit("/?game=7&rival=newton") }
+  wait(3s)
+  expect bob.is_visible("Leave this game unfinished?")
+  bob.click("Leave it")
+  expect bob.is_visible(question)
+  bob.click("Stay")
+  expect row(bob, "you") == "54243325" and row(bob, "rival") == "52422433"
+}
