@@ -2,11 +2,17 @@ import ./footer { Footer }
 import ./graph { Graph }
 import ./keys
 import ./race_panel { RacePanel }
+import ./saved
 import ./session
 import ./slots { Slots }
 import ./stage { Stage }
 import ./top_bar { TopBar }
 import ./turn_panel { TurnPanel }
+
+// Whatever replaces the game has asked whether it may, unless it only reopens the tab's own game.
+claim before session.start(next) {
+  top_bar.may_leave returned true or saved.opening_game returned next
+}
 
 view Page() {
   <main class="game dark" on.keydown={keys.press(event)}>

@@ -110,3 +110,49 @@ test "agreeing to leave an unfinished game doesn't give up a race that has start
   bob.click("Stay")
   expect row(bob, "you") == "54243325" and row(bob, "rival") == "52422433"
 }
+
+type Stretch = balls_running | result_shown | reloaded
+
+// The buttons are read off the page, so one that's added later is tried too.
+test "no button, key or link takes an unsent result away unless you agree" {
+  set_time_limit(120s)
+  bob = open_link(anns_challenge())
+  play(bob, winning_moves)
+  stretch = each(Stretch.all)
+  if stretch != :balls_running { bob.click("Skip to the finish") }
+  if stretch == :reloaded { bob.reload() }
+
+  for key in "abcdefghijklmnopqrstuvwxyz0123456789".chars {
+    bob.press("{key}")
+    decline_any_question(bob)
+  }
+
+  for label in bob.texts(css("button:enabled")) {
+    if label.is_empty() or label == "Send the result" { continue }
+    bob.click(label)
+    decline_any_question(bob)
+  }
+
+  for link in [
+    anns_challenge(),
+    challenge("Cy", "12345678"),
+    "/?f={result_code("12345678", winning_moves)}",
+    "/?game=3",
+    "/?game=7&rival=newton",
+    "/?f=",
+    "/",
+  ] {
+    bob.visit(link)
+    decline_any_question(bob)
+  }
+
+  bob.back()
+  decline_any_question(bob)
+  bob.click("New game")
+  stay(bob)
+}
+
+fn decline_any_question(tab: BrowserTab) {
+  if tab.count(css("dialog")) > 0 { tab.press("escape") }
+  expect tab.count(css(".placed")) == 16 and tab.texts(css(".owner")) == ["You", "Ann"]
+}
