@@ -43,6 +43,7 @@ Two people play by links, with no server.
 3. **Answer.** After that race, "Send the result" copies a link that plays it for anyone, with both players by name and no moves to make. It's the bright button there, next to the name's field. For a watcher, and against the computer, the bright one is "Play new rolls".
 
 - A name is optional, remembered, trimmed, at most 16 characters, and shown as plain text. Without one, a sender is "Challenger" and whoever answers is "Friend". A character is what a person sees as one, such as a flag. The invisible codes that override the direction of text are dropped, since they could reverse a time.
+- From the start of a counted race against a friend until "Send the result" is pressed, any button, key or link that would replace it first asks "Leave without sending the result?", after a reload too. If the race starts while "Leave this game unfinished?" is open, this question follows that one. Uncounted races, watched results, races against the computer and closing the tab don't ask.
 - A reload plays the race again, but a result that you've already seen can be sent at once.
 - All friends share one tally, "Against friends". Watching a result changes no tally, but counts as having seen its rolls from the moment that it opens. A watcher has nothing to retry, and "Challenge a friend" only deals the game.
 - If a player's record had the game before their race, both kinds of link say so from the start: "Ann had seen these rolls". A race that was saved before friends could play is taken to be a first try.
@@ -80,7 +81,7 @@ A move is a section's number, or D for a discard. The page always writes ten, en
 
 ## The rules that it keeps
 
-These are **proved** for every course, every sequence of rolls and every way of playing. The proofs cover the game's rules and calculations. The page around them is only tested: turning clicks and keys into moves and previews, storing and loading saves, getting a game into a link and back onto the screen, choosing when to update the record, and drawing or wording the answers.
+These are **proved** for every course, every sequence of rolls and every way of playing. The proofs cover the game's rules and calculations, and one rule of the page. The rest of the page is only tested: turning clicks and keys into moves and previews, storing and loading saves, getting a game into a link and back onto the screen, choosing when to update the record, and drawing or wording the answers.
 
 A time here is the one on the clock, which adds up sections that are each rounded to the millisecond. Unrounded, the loser of a very close race may be a few milliseconds faster.
 
@@ -106,6 +107,7 @@ A time here is the one on the clock, which adds up sections that are each rounde
 | The ramp in hindsight is made from the ten rolls, and no ramp that's made from them is faster. | hindsight.stet |
 | The record adds a result once, to the right column against the right rival, unless that game is among the last 200 that it saw. Friends count as one rival, and marking a game as seen changes no tally. The proof counts the 200 by when each was *first* seen, so a game that you've just seen again may still be forgotten (bug 1 in REVIEWS.md). | record.stet |
 | Replaying a save gives its course, rolls and rival, and your moves in order. If it has a move that isn't allowed, it stops just before that one. | saved.stet |
+| No button, key or link replaces the tab's game without passing the check that asks before leaving. When that check asks, and what, is only tested. | app.stet |
 | Dealing a game never crashes. Playing a turn, working out a race, replaying any saved moves and finding the ramp in hindsight never crash or hang. Running out of memory or stack isn't covered. | deal.stet, game.stet, race.stet, saved.stet, hindsight.stet |
 
 These are **only tested**:

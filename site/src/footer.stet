@@ -60,6 +60,7 @@ fn send_challenge() {
 }
 
 fn send_result(challenger: Friend) {
+  session.note_sent()
   link = Link { number: session.number, challenger, answer: you_as_friend(links.unnamed_answerer) }
   await copy_link("{links.parameter}={link.code()}", "It plays this race for anyone.")
 }

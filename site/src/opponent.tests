@@ -25,6 +25,7 @@ test "a friend's moves appear roll by roll, through a reload and their link agai
     == ["Ann wins by 0.826 s", "You", "5.110 s", "Ann", "4.284 s", "Against friends: 0 won, 1 lost"]
   expect listed_rolls(bob) == "5 3 1, 4 2 3, 2 1 2, 4 4 6, 3 5 7, 3 6 8, 2 7 4, 5 8 D, 6 D D, 2 D 5"
   bob.click("Bernoulli fair")
+  bob.click("Leave it")
   expect bob.texts(css(".record")) == ["Against Bernoulli: 0 won, 0 lost"]
 }
 
@@ -55,6 +56,7 @@ test "a friend who's called Newton has no forecasts, and no share in the compute
   expect bob.is_visible("A dead heat") and bob.is_visible("Identical ramps always tie.")
   expect bob.texts(css(".record")) == ["Against friends: 0 won, 0 lost, 1 tied"]
   bob.click("Newton hard")
+  bob.click("Leave it")
   expect bob.texts(css(".record")) == ["Against Newton: 0 won, 0 lost"]
 }
 
@@ -65,6 +67,7 @@ test "a retry keeps the friend, and new rolls go back to the rival that you last
   bob.visit(challenge("Ann", winning_moves))
   finish_game(bob, losing_moves)
   bob.click("Retry these rolls")
+  bob.click("Leave it")
   expect row(bob, "rival") == "........"
   finish_game(bob, winning_moves)
   expect bob.texts(css("h2, .record")) == ["A dead heat", "Against friends: 0 won, 1 lost"]

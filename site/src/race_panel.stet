@@ -5,6 +5,7 @@ import ./playback
 import ./race { Race }
 import ./roll_list { RollList }
 import ./session
+import ./top_bar
 import ./words
 
 pub view RacePanel(shown: Race) {
@@ -86,11 +87,11 @@ view Afterward() {
       />
     </div>
     if session.watched is none {
-      <button on.click={session.retry()}>"Retry these rolls"</button>
+      <button on.click={top_bar.ask_to_retry()}>"Retry these rolls"</button>
     }
     <button
       class.primary={not has_result_to_send}
-      on.click={session.start_new(session.computer_rival)}
+      on.click={top_bar.ask_for_new_game(session.computer_rival)}
     >
       "Play new rolls"
     </button>

@@ -30,6 +30,9 @@ pub data Progress {
 
   // Whether your record already had this game when its race started.
   had_seen_rolls: Bool = false,
+
+  // Whether "Send the result" has been pressed.
+  is_sent: Bool = false,
 }
 
 pub Progress is Json

@@ -15,6 +15,7 @@ var opening = saved.opening_game()
 pub var current = @opening.replayed()
 var tally_before_race = @opening.held_tally
 pub var had_seen_rolls = @opening.had_seen_rolls
+var is_sent = @opening.is_sent
 
 // The cursors that are on a section, in the order that they got there.
 var aims: List<Aim> = []
@@ -37,10 +38,15 @@ live progress = Progress {
   moves: @current.your_moves(),
   held_tally: @held_tally,
   had_seen_rolls: @had_seen_rolls,
+  is_sent: @is_sent,
 }
 
 pub live race = @current.race()
 pub live is_unfinished = not @current.turns.is_empty() and not @current.is_built()
+
+// A race against a friend that counted can't be had again, since you now know its rolls.
+live is_counted = @race is not none and @watched is none and not @had_seen_rolls
+pub live has_unsent_result = @is_counted and @current.rival is :friend(_) and not @is_sent
 
 // A race is counted as it starts, so the record is held back until its result has been seen.
 live held_tally: Tally? = if playback.has_result { none } else { @tally_before_race }
@@ -124,6 +130,8 @@ task save_progress {
   saved.keep(@progress)
 }
 
+pub fn note_sent() { @is_sent = true }
+
 pub fn start_new(opponent: Rival) {
   saved.prefer(opponent)
   start(saved.random_game(opponent))
@@ -138,6 +146,7 @@ pub fn retry() {
 pub fn start(next: Progress) {
   @tally_before_race = next.held_tally
   @had_seen_rolls = next.had_seen_rolls
+  @is_sent = next.is_sent
   @opening = next
   @current = next.replayed()
   playback.reset()

@@ -51,6 +51,12 @@ pub action ask_for_new_game(opponent: Rival) {
   if await may_leave() { session.start_new(opponent) }
 }
 
+pub action ask_to_retry() {
+  skip if running
+
+  if await may_leave() { session.retry() }
+}
+
 task follow_link {
   if saved.has_damaged_link() {
     toasts.show("This link is damaged", kind: :error, duration: 0s)
@@ -77,11 +83,14 @@ task follow_link {
 }
 
 fn may_leave(detail: Text = "") -> Bool {
-  if not session.is_unfinished { return true }
-  await dialog.confirm(
-    "Leave this game unfinished?",
-    detail: detail,
-    accept: "Leave it",
-    decline: "Keep playing",
-  )
+  if session.is_unfinished {
+    if not await ask("Leave this game unfinished?", detail, "Keep playing") { return false }
+  }
+
+  // The rival may have finished, and the race started, while that question was open.
+  not session.has_unsent_result or await ask("Leave without sending the result?", detail, "Stay")
+}
+
+fn ask(question: Text, detail: Text, decline: Text) -> Bool {
+  await dialog.confirm(question, detail: detail, accept: "Leave it", decline: decline)
 }
