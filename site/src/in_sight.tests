@@ -1,0 +1,78 @@
+// What has to be on the screen without any scrolling.
+import test_tabs { BoundingBox, BrowserTab, css, open_blank_tab, wait }
+import ./playing { challenge, play, send }
+
+with test_tabs
+
+data Screen { width: Int, height: Int }
+
+const phone = Screen { width: 390, height: 664 }
+const small_phone = Screen { width: 360, height: 640 }
+const phone_on_its_side = Screen { width: 844, height: 390 }
+const laptop = Screen { width: 1280, height: 800 }
+
+fn Screen.open(self, address: Str, browser: Str = "tab") -> BrowserTab {
+  tab = open_blank_tab(browser: browser)
+  tab.resize(@width, @height)
+  tab.visit(address)
+  tab.set_frame_rate(5)
+  tab
+}
+
+// Scrolling goes by whole pixels, and boxes don't.
+fn Screen.holds(self, box: BoundingBox) -> Bool {
+  (right, bottom) = ((box.x + box.width).round(), (box.y + box.height).round())
+  box.x.round() >= 0.0 and box.y.round() >= 0.0 and right <= F64(@width) and bottom <= F64(@height)
+}
+
+fn Screen.expect_result(self, tab: BrowserTab) {
+  expect @holds(tab.bounding_box(css(".verdict"))) and @holds(tab.bounding_box(css(".verdict + p")))
+  if self == phone_on_its_side { return }
+  expect @holds(tab.bounding_box(css("#stage")))
+  if tab.is_visible("Send the result") { expect @holds(tab.bounding_box("Send the result")) }
+}
+
+fn Screen.expect_sections(self, tab: BrowserTab) {
+  for section in 1..=8 { expect @holds(tab.bounding_box("Section {section}")) }
+}
+
+fn see_result(tab: BrowserTab, skips: Bool) {
+  if skips { tab.click("Skip to the finish") }
+  wait(if skips { 1s } else { 9s })
+}
+
+test "a phone shows who won, to the player and to a watcher, and then the next game's sections" {
+  set_time_limit(120s)
+  (screen, skips) = (each(phone, small_phone, phone_on_its_side), each(true, false))
+  bob = screen.open(challenge("Ann", "12345678"))
+  play(bob, "d1234568d7")
+  see_result(bob, skips)
+  expect bob.is_visible("Ann wins on the tie-break") and bob.is_visible("Send the result")
+  screen.expect_result(bob)
+
+  watcher = screen.open(send(bob, "Send the result"), browser: "watcher")
+  see_result(watcher, skips)
+  expect watcher.is_visible("Ann wins on the tie-break")
+  screen.expect_result(watcher)
+
+  bob.click("Play new rolls")
+  wait(1s)
+  screen.expect_sections(bob)
+}
+
+test "the help opens with its title and its button in sight, and scrolls to its last line" {
+  screen = each(phone, small_phone, phone_on_its_side, laptop)
+  tab = screen.open("/")
+  tab.click("How to play")
+  wait(1s)
+  (frame, button) = (tab.bounding_box(css("dialog")), tab.bounding_box("Got it"))
+  title = tab.bounding_box(css("dialog h2"))
+  expect screen.holds(frame)
+  expect frame.y <= title.y and button.y + button.height <= frame.y + frame.height
+
+  tab.scroll_by(css("dialog"), 0.0, 2000.0)
+  wait(1s)
+  last = tab.bounding_box(css("dialog p.muted"))
+  expect frame.y <= last.y and last.y + last.height <= tab.bounding_box("Got it").y
+  expect screen.holds(tab.bounding_box("Got it"))
+}
