@@ -1,6 +1,8 @@
 // What has to be on the screen without any scrolling.
 import test_tabs { BoundingBox, BrowserTab, css, open_blank_tab, wait }
-import ./playing { challenge, play, send }
+import ./friend { Friend, any_plan }
+import ./links { Link }
+import ./playing { challenge, play, send, winning_moves }
 
 with test_tabs
 
@@ -58,6 +60,47 @@ test "a phone shows who won, to the player and to a watcher, and then the next g
   bob.click("Play new rolls")
   wait(1s)
   screen.expect_sections(bob)
+}
+
+type Sitting = computer | friend | watcher
+
+// Wide names, and players who had seen the rolls, make a result as tall as it gets.
+fn Sitting.address(self, seed: Int) -> Text {
+  (first, second) = (wordy_player(seed), wordy_player(seed + 1))
+  match self {
+    :computer => "/?game=3&rival=bernoulli"
+    :friend => "/?f={Link { number: 3, challenger: first }.code()}"
+    :watcher => "/?f={Link { number: 3, challenger: first, answer: second }.code()}"
+  }
+}
+
+fn wordy_player(seed: Int) -> Friend {
+  Friend { name: "W".repeat(16), plan: any_plan(seed), had_seen_rolls: true }
+}
+
+fn scroll_page(tab: BrowserTab, down: F64) {
+  tab.scroll_by(css(".clocks"), 0.0, down)
+  wait(500ms)
+}
+
+test "any result comes into sight from wherever the page was, and so does the game after it" {
+  set_time_limit(120s)
+  (screen, sitting) = (each(phone, small_phone, phone_on_its_side), each(Sitting.all))
+  tab = screen.open(sitting.address(screen.width))
+  for move in winning_moves.chars { tab.press("{move}") }
+  for down in [-2000.0, 2000.0] {
+    scroll_page(tab, down)
+    wait(10s)
+    screen.expect_result(tab)
+    if down < 0.0 { tab.reload() }
+  }
+
+  // The focus is at the foot of the page, and goes back there after any question.
+  tab.focus(css("footer .link"))
+  if sitting == :computer { tab.click("Retry these rolls") } else { tab.press("n") }
+  if sitting == :friend { tab.click("Leave it") }
+  wait(1s)
+  screen.expect_sections(tab)
 }
 
 test "the help opens with its title and its button in sight, and scrolls to its last line" {
