@@ -73,6 +73,7 @@ A move is a section's number, or D for a discard. The page always writes ten, en
 - A player who fills their ramp first still gets the remaining rolls, and their spare discards take them.
 - The ramps end at the same finish line, but may end at different depths. The picture scales its heights to fit, and plays the race at three quarters speed.
 - Where the ramps meet, both rails and both balls stay plain to see, and a bonus's label readable. For that, a rail gives way by up to 4 pixels, and the higher ball rides over the other. Every section shows its number, on a phone too.
+- On a phone, the page scrolls when the result appears, to show the verdict, both balls and any "Send the result", which is just below the verdict there. A phone on its side may only have room for the verdict. The next game starts with its sections in sight. The help's text scrolls behind "Got it".
 - A ball moves as a point under gravity, and loses nothing at a corner. Its energy is a height in whole millimeters, and halving rounds it down. Each section is timed to the millisecond, and equal totals go to the tie-break.
 - A race that's won on time is explained by the section where the winner gained the most, and by what was worth the most there: the bonus, the speed on arrival or the drop.
 - A double click or a held key plays just one roll.
@@ -119,7 +120,7 @@ These are **only tested**:
 - A link that's cut short anywhere in its code is refused. Names are tidied, and they and "had seen these rolls" arrive through both kinds of link. Reading a link doesn't panic.
 - On generated ramps, the rails meet at no joint, and a bonus's label covers no rail or other label. The balls never overlap.
 - A ball is drawn crossing the line at exactly its time, and the graph's curve ends at the lead.
-- All that the page shows and does: the dice, the figures, the pixels of both canvases, the keys, the links, saving, the fit on a phone, and that its views and handlers don't panic. A double click that moves, and a page that Back revives, are tested by test/chromium.py.
+- All that the page shows and does: the dice, the figures, the pixels of both canvases, the keys, the links, saving, the fit on a phone and what's in sight there, and that its views and handlers don't panic. A double click that moves, and a page that Back revives, are tested by test/chromium.py.
 
 A test plays a game with the sound on, but nothing checks how it sounds.
 

@@ -80,6 +80,11 @@
   .top { padding-inline: 0.5rem }
   .top h1 { font-size: 1.1rem }
   .panel { padding: 0.875rem }
+
+  /* "Send the result" leaves the footer, to share a screen with the verdict and the balls. */
+  .panel footer:has(.answer) { display: contents; text-align: center }
+  .seen, #verdict, .answer { order: -1; scroll-margin-bottom: 0.25rem }
+  .answer { max-width: 24rem; text-align: start }
 }
 
 @media (max-width: 480px) {

@@ -20,7 +20,7 @@ pub view Footer() {
     </span>
     if session.knows_own_result {
       if session.current.rival is :friend(challenger) {
-        <div class="answer">
+        <div id="answer" class="answer">
           <NameField/>
           <button class="primary" on.click={await send_result(challenger)}>
             "Send the result"

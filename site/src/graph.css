@@ -9,8 +9,9 @@ ol { display: grid; grid-template-columns: var(--section-columns); height: 1.25r
 ol::before { content: "" }
 li { margin: 0; font-size: clamp(0.62rem, 1.6vw, 0.85rem); font-weight: 700; text-align: center }
 
+/* A skip to the finish cuts this short, or it would push the result back out of sight. */
 @media (prefers-reduced-motion: no-preference) {
-  figure { animation: open 0.5s ease-out }
+  .opening { animation: open 0.5s ease-out }
 }
 
 @keyframes open { from { max-height: 0 } to { max-height: 13rem } }

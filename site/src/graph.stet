@@ -19,7 +19,7 @@ live known_until = if session.race is some(race) {
 pub view Graph(shown: Race) {
   your = if session.watched is some(player) { "{player.name}'s" } else { "your" }
 
-  <figure>
+  <figure class.opening={not playback.has_result}>
     <figcaption>
       <span class="title">
         <b>"Where the time was won"</b>

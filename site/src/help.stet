@@ -3,7 +3,7 @@ import ./outlook { assumed_drop }
 import ./physics { section_width_m }
 
 pub view Help(on.close) {
-  <dialog.Dialog aria-label="How to play" on.close={on.close()}>
+  <dialog.Dialog class="help" aria-label="How to play" on.close={on.close()}>
     <div class="stack">
       <h2 tabindex="-1" autofocus>"How to play"</h2>
       <p>
@@ -45,7 +45,7 @@ pub view Help(on.close) {
         <kbd>"N"</kbd>" starts a new game. A retry doesn't count toward your record, and nor "
         "does a game whose result you've watched."
       </p>
-      <button class="primary" on.click={on.close()}>"Got it"</button>
+      <footer><button class="primary" on.click={on.close()}>"Got it"</button></footer>
     </div>
   </dialog.Dialog>
 }
