@@ -23,12 +23,22 @@ pub fn Record.against(self, rival: Opponent) -> Tally {
 
 pub fn Record.has_seen(self, number: GameNumber) -> Bool { @recent_games.has(number) }
 
+// The game that was just seen is the newest, after the 199 others that were seen most recently.
+spec fn after_seeing(earlier: [GameNumber], number: GameNumber) -> [GameNumber] {
+  others = earlier.filter(game => game != number)
+  others[max(others.size - 199, 0)..] + [number]
+}
+
 pub fn Record.note_seen(edit self, number: GameNumber) {
   spec earlier = old @recent_games
-  claim identical(@tallies, old @tallies) and @recent_games.has(number)
-  claim if earlier.has(number) { identical(self, old self) }
-  claim if not earlier.has(number) and earlier.size <= 200 {
-    @recent_games == earlier[max(earlier.size - 199, 0)..] + [number]
+  claim identical(@tallies, old @tallies) and @recent_games.last() == some(number)
+  claim if earlier.size <= 200 { @recent_games == after_seeing(earlier, number) }
+
+  // No game is forgotten, except the oldest of a full record to make room for a new one.
+  claim if earlier.size <= 200 {
+    every game in earlier {
+      @has_seen(game) or (earlier.size == 200 and game == earlier[0] and not earlier.has(number))
+    }
   }
 
   if @has_seen(number) { return }
@@ -40,7 +50,7 @@ pub fn Record.note_seen(edit self, number: GameNumber) {
 pub fn Record.add(edit self, number: GameNumber, rival: Opponent, outcome: Outcome) {
   spec earlier = old @recent_games
   spec is_first = not earlier.has(number)
-  claim if not is_first { identical(self, old self) }
+  claim if not is_first { identical(@tallies, old @tallies) }
 
   // A first race adds one to its own column, and only against its own rival. Friends count as one.
   claim if is_first {
@@ -56,11 +66,9 @@ pub fn Record.add(edit self, number: GameNumber, rival: Opponent, outcome: Outco
       or @against(other) == (old self).against(other)
   }
 
-  // It remembers this game and the 199 before it, and never grows past that.
-  claim @recent_games.has(number)
-  claim if is_first and earlier.size <= 200 {
-    @recent_games == earlier[max(earlier.size - 199, 0)..] + [number]
-  }
+  // Counted or not, the race makes its game the newest.
+  claim @recent_games.last() == some(number)
+  claim if earlier.size <= 200 { @recent_games == after_seeing(earlier, number) }
 
   if @has_seen(number) { return }
   @note_seen(number)

@@ -1,3 +1,4 @@
+import random
 import ./friend { any_plan, friend_called }
 
 test "each rival has a tally of its own, but the same rolls count against only one of them" {
@@ -39,4 +40,34 @@ test "a game that you've watched changes no tally, then or when you race it" {
   record.note_seen(3)
   record.add(3, :computer(:galileo), :won)
   expect record == Record { recent_games: [3] }
+}
+
+// This goes back through all that was ever seen, until it has met 200 different games.
+fn is_among_last_200(history: [GameNumber], number: GameNumber) -> Bool {
+  var met = Set<GameNumber>()
+  for _, game in reverse history {
+    if met.size == 200 { break }
+    met.add(game)
+  }
+
+  met.has(number)
+}
+
+test "a race counts just when its game isn't among the 200 that were seen most recently" {
+  var rng = random.new(each(1..=3))
+  var record = Record {}, history = List<GameNumber>(), counted = 0
+
+  // With 230 games, the record fills up, and many come back just before or after they're forgotten.
+  for _ in 0..1000 {
+    number: GameNumber = rng.between(1, 230)
+    if rng.below(2) == 0 {
+      record.note_seen(number)
+    } else {
+      record.add(number, :computer(:newton), :won)
+      if not is_among_last_200(history, number) { counted += 1 }
+    }
+
+    history.push(number)
+    expect record.against(:computer(:newton)) == Tally { won: counted }
+  }
 }
