@@ -65,7 +65,7 @@ A move is a section's number, or D for a discard. The page always writes ten, en
 ## Limits
 
 - Leaving a game isn't a loss. So a player can leave one that looks lost, or see its rolls, open its link again and have that try count.
-- The record remembers 200 games, raced or watched. An older one counts again, and its rolls aren't said to have been seen.
+- The record remembers the 200 games that you raced or watched most recently. Racing or watching one again makes it the newest, and so does playing its race back by "Watch again" or a reload. An older one counts again, and its rolls aren't said to have been seen.
 - Each section is timed to the millisecond, so that the graph's figures add up to the lead. Of 20,000 races between Galileo and Bernoulli, that gave 27 to the ball that was really a little slower, and gave equal times to different ramps in 103.
 
 ## Where the brief is silent
@@ -106,7 +106,7 @@ A time here is the one on the clock, which adds up sections that are each rounde
 | The sections' gains add up to the lead, at the end of every section. In a race that's won on time, the section that's picked as deciding is one where the winner gained the most. Naming the cause is only tested. | race.stet, lead.stet |
 | A race is explained with "Identical ramps always tie" just when the ramps are identical. | words.stet |
 | The ramp in hindsight is made from the ten rolls, and no ramp that's made from them is faster. | hindsight.stet |
-| The record adds a result once, to the right column against the right rival, unless that game is among the last 200 that it saw. Friends count as one rival, and marking a game as seen changes no tally. The proof counts the 200 by when each was *first* seen, so a game that you've just seen again may still be forgotten (bug 1 in REVIEWS.md). | record.stet |
+| The record adds a result once, to the right column against the right rival, unless it remembers that game. Friends count as one rival, and marking a game as seen changes no tally. A game that's raced or marked becomes the newest of up to 200, and the others keep their order. Only the oldest is forgotten, and only to make room for a new one. | record.stet |
 | Replaying a save gives its course, rolls and rival, and your moves in order. If it has a move that isn't allowed, it stops just before that one. | saved.stet |
 | No button, key or link replaces the tab's game without passing the check that asks before leaving. When that check asks, and what, is only tested. | app.stet |
 | Dealing a game never crashes. Playing a turn, working out a race, replaying any saved moves and finding the ramp in hindsight never crash or hang. Running out of memory or stack isn't covered. | deal.stet, game.stet, race.stet, saved.stet, hindsight.stet |
@@ -117,6 +117,7 @@ These are **only tested**:
 - The die is fair, each bonus is won by a ramp of ones and missed by a ramp of sixes, and a game's number deals what it always has.
 - A forecast is the average over the rival's futures, which are fair and the same for every move. Each is timed by a ramp that its rolls could finish, though not always the fastest. The rival makes sensible moves.
 - More futures build faster ramps on average, though not in every game. Over games 1 to 2000, each rival has to beat the one below by three standard errors (test/rivals.sh). Bernoulli gains 49.9 ± 5.6 ms on Galileo, and Newton 26.5 ± 4.1 ms on Bernoulli.
+- Over long histories, a race counts just when its game isn't among the 200 that were seen most recently.
 - A link that's cut short anywhere in its code is refused. Names are tidied, and they and "had seen these rolls" arrive through both kinds of link. Reading a link doesn't panic.
 - On generated ramps, the rails meet at no joint, and a bonus's label covers no rail or other label. The balls never overlap.
 - A ball is drawn crossing the line at exactly its time, and the graph's curve ends at the lead.

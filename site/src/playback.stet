@@ -41,6 +41,7 @@ pub fn finish() {
 pub fn watch_again() {
   @clock_ms = start_ms
   @is_playing = true
+  session.note_seen()
 
   // On a phone, the board may have been scrolled away to reach the button.
   Window.scroll_into_view("board")

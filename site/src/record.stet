@@ -41,7 +41,7 @@ pub fn Record.note_seen(edit self, number: GameNumber) {
     }
   }
 
-  if @has_seen(number) { return }
+  @recent_games.retain(game => game != number)
   if @recent_games.size >= games_remembered { _ = @recent_games.remove(0) }
   @recent_games.push(number)
 }
@@ -70,8 +70,9 @@ pub fn Record.add(edit self, number: GameNumber, rival: Opponent, outcome: Outco
   claim @recent_games.last() == some(number)
   claim if earlier.size <= 200 { @recent_games == after_seeing(earlier, number) }
 
-  if @has_seen(number) { return }
+  had_seen = @has_seen(number)
   @note_seen(number)
+  if had_seen { return }
 
   edit tally = @tallies.get_or_insert(tally_name(rival), Tally {})
   match outcome {

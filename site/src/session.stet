@@ -117,17 +117,15 @@ task let_rival_finish {
   }
 }
 
-task note_watched_rolls {
-  run while @watched is not none
-  restart on @number
-
-  saved.note_seen(@number)
-}
-
 task save_progress {
   restart on @progress
 
   saved.keep(@progress)
+}
+
+// Playing a race back shows its rolls, whether it's your own or one that you're watching.
+pub fn note_seen() {
+  if @race is not none { saved.note_seen(@number) }
 }
 
 pub fn note_sent() { @is_sent = true }

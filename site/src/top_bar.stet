@@ -6,7 +6,7 @@ import widgets/tooltips
 import ./bells
 import ./help { Help }
 import ./rival { Rival }
-import ./saved
+import ./saved { Progress }
 import ./session
 
 pub view TopBar() {
@@ -64,9 +64,13 @@ task follow_link {
     return
   }
 
-  linked = saved.linked_game() else return
-  if session.is_showing(linked) { return }
+  if saved.linked_game() is some(linked) and not session.is_showing(linked) { await offer(linked) }
 
+  // This comes last, since the tab's race isn't seen again if a link replaces it.
+  session.note_seen()
+}
+
+fn offer(linked: Progress) {
   second = linked.opponent().title()
   detail = if linked.answer is some(player) {
     "The link is to the result of game {linked.number}, between {second} and {player.name}."
