@@ -1,6 +1,9 @@
 // Links that only deal a game. opponent.tests has the damaged challenges.
 import test_tabs { css }
-import ./playing { open_game, open_link, play, row }
+import ./links { result_code }
+import ./playing {
+  challenge, finish_game, losing_moves, open_game, open_link, play, row, winning_moves,
+}
 
 with test_tabs
 
@@ -34,4 +37,45 @@ test "a good link deals its game without a word, with or without a rival" {
   tab = open_link(link)
   expect tab.is_visible("Challenge a friend to game {number}") and not tab.is_visible(message)
   expect tab.texts(css(".owner")) == ["You", rival]
+}
+
+test "however a link is cut or added to, it deals just what it says, or is called damaged" {
+  set_time_limit(120s)
+  whole = "/?game=744334&rival=newton"
+  var links = List<Text>()
+  for size in "/?game".size..=whole.size { links.push(whole[..size]) }
+  for stray in [".", "0", "%20"] { links.extend(["/?game=744334{stray}", whole + stray]) }
+
+  link = each(links)
+  tab = open_link(link)
+  number = tab.texts(css("footer .link"))[0].replace("Challenge a friend to game ", "")
+  rival = tab.texts(css(".owner"))[1].lower_ascii()
+
+  // A link that's cut before the word "rival" is complete has left the rival out.
+  says_what_was_dealt = link == "/?game={number}&rival={rival}"
+    or ("/?game={number}&riva".starts_with(link) and link.starts_with("/?game={number}"))
+  expect tab.is_visible(message) == not says_what_was_dealt
+}
+
+type Showing = building | unsent_result | watched_result
+
+test "whatever the tab is showing, a damaged link changes neither its game nor the record" {
+  set_time_limit(120s)
+  showing = each(Showing.all)
+  tab = open_link(challenge("Ann", losing_moves))
+  match showing {
+    :building => play(tab, "321")
+    :unsent_result => finish_game(tab, winning_moves)
+    :watched_result => tab.visit("/?f={result_code(losing_moves, winning_moves)}")
+  }
+
+  // Game 3 isn't the newest here, so marking it as seen would show.
+  tab.store(:local, "record", `{"tallies":{},"recent_games":[3,4]}`)
+  kept = (tab.stored(:tab, "game"), tab.stored(:local, "record"))
+  for link in ["/?game=3.", "/?game=4&rival=new", "/?f=e30"] {
+    tab.visit(link)
+    if showing != :building { tab.click("Skip to the finish") }
+    expect tab.is_visible(message) and tab.count(css("dialog")) == 0
+    expect (tab.stored(:tab, "game"), tab.stored(:local, "record")) == kept
+  }
 }
