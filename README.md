@@ -48,7 +48,7 @@ Two people play by links, with no server.
 - All friends share one tally, "Against friends". Watching a result changes no tally, but counts as having seen its rolls from the moment that it opens. A watcher has nothing to retry, and "Challenge a friend" only deals the game.
 - If a player's record had the game before their race, both kinds of link say so from the start: "Ann had seen these rolls". A race that was saved before friends could play is taken to be a first try.
 - A reload keeps a friend's game or a result. Both links ask before replacing an unfinished game, even one with the same number, but the very challenge that the tab is playing carries on.
-- A link that's cut short, or whose moves break the rules or leave a ramp unfinished, gets "This link is damaged". It changes neither the tab's game nor the record.
+- A challenge or a result that's cut short, or whose moves break the rules or leave a ramp unfinished, gets "This link is damaged". So does a link such as `/?game=744334&rival=newton`, if its game isn't a number from 1 to 999999, or its rival isn't `galileo`, `bernoulli` or `newton`. The rival may be left out. A damaged link changes neither the tab's game nor the record, even if the tab's race then plays again.
 
 ### The link's form
 
@@ -66,6 +66,7 @@ A move is a section's number, or D for a discard. The page always writes ten, en
 
 - Leaving a game isn't a loss. So a player can leave one that looks lost, or see its rolls, open its link again and have that try count.
 - The record remembers the 200 games that you raced or watched most recently. Racing or watching one again makes it the newest, and so does playing its race back by "Watch again" or a reload. An older one counts again, and its rolls aren't said to have been seen.
+- A link that's cut to another good one can't be told from it. `/?game=744334&rival=newton`, cut to `/?game=7443`, deals game 7443 without a word.
 - Each section is timed to the millisecond, so that the graph's figures add up to the lead. Of 20,000 races between Galileo and Bernoulli, that gave 27 to the ball that was really a little slower, and gave equal times to different ramps in 103.
 
 ## Where the brief is silent
@@ -118,7 +119,7 @@ These are **only tested**:
 - A forecast is the average over the rival's futures, which are fair and the same for every move. Each is timed by a ramp that its rolls could finish, though not always the fastest. The rival makes sensible moves.
 - More futures build faster ramps on average, though not in every game. Over games 1 to 2000, each rival has to beat the one below by three standard errors (test/rivals.sh). Bernoulli gains 49.9 ± 5.6 ms on Galileo, and Newton 26.5 ± 4.1 ms on Bernoulli.
 - Over long histories, a race counts just when its game isn't among the 200 that were seen most recently.
-- A link that's cut short anywhere in its code is refused. Names are tidied, and they and "had seen these rolls" arrive through both kinds of link. Reading a link doesn't panic.
+- A challenge or a result that's cut short anywhere in its code is refused, and so is a link with a bad game or rival. Names are tidied, and they and "had seen these rolls" arrive through both kinds of link. Reading a link doesn't panic.
 - On generated ramps, the rails meet at no joint, and a bonus's label covers no rail or other label. The balls never overlap.
 - A ball is drawn crossing the line at exactly its time, and the graph's curve ends at the lead.
 - All that the page shows and does: the dice, the figures, the pixels of both canvases, the keys, the links, saving, the fit on a phone and what's in sight there, and that its views and handlers don't panic. A double click that moves, and a page that Back revives, are tested by test/chromium.py.

@@ -122,7 +122,8 @@ pub fn opening_game() -> Progress {
 }
 
 pub fn has_damaged_link() -> Bool {
-  router.query(links.parameter) is not none and linked_game() is none
+  has_link = router.query(links.parameter) is not none or router.query("game") is not none
+  has_link and linked_game() is none
 }
 
 pub fn linked_game() -> Progress? {
@@ -139,6 +140,9 @@ pub fn linked_game() -> Progress? {
 
   digits = try router.query("game")
   number = try GameNumber.of(try digits.to_int())
-  named_rival = Rival.from_name(router.query("rival") else "")
-  Progress { number, rival: named_rival else @game_slot.value?.rival else @rival_slot.value }
+  if router.query("rival") is some(name) {
+    return Progress { number, rival: try Rival.from_name(name) }
+  }
+
+  Progress { number, rival: @game_slot.value?.rival else @rival_slot.value }
 }
