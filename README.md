@@ -43,6 +43,7 @@ Two people play by links, with no server.
 3. **Answer.** After that race, "Send the result" copies a link that plays it for anyone, with both players by name and no moves to make. It's the bright button there, next to the name's field. For a watcher, and against the computer, the bright one is "Play new rolls".
 
 - A name is optional, remembered, trimmed, at most 16 characters, and shown as plain text. Without one, a sender is "Challenger" and whoever answers is "Friend". A character is what a person sees as one, such as a flag. The invisible codes that override the direction of text are dropped, since they could reverse a time.
+- A player has no name if it's nothing, or "You" in any mix of capitals, once spaces, control codes and Unicode's default-ignorable characters are set aside. That goes for typed names, old links and saved games, and for a longer name that's cut down to one of those. Lookalikes aren't caught, such as "You" with a Cyrillic "о".
 - From the start of a counted race against a friend until "Send the result" is pressed, any button, key or link that would replace it first asks "Leave without sending the result?", after a reload too. If the race starts while "Leave this game unfinished?" is open, this question follows that one. Uncounted races, watched results, races against the computer and closing the tab don't ask.
 - A reload plays the race again, but a result that you've already seen can be sent at once.
 - All friends share one tally, "Against friends". Watching a result changes no tally, but counts as having seen its rolls from the moment that it opens. A watcher has nothing to retry, and "Challenge a friend" only deals the game.
@@ -119,7 +120,7 @@ These are **only tested**:
 - A forecast is the average over the rival's futures, which are fair and the same for every move. Each is timed by a ramp that its rolls could finish, though not always the fastest. The rival makes sensible moves.
 - More futures build faster ramps on average, though not in every game. Over games 1 to 2000, each rival has to beat the one below by three standard errors (test/rivals.sh). Bernoulli gains 49.9 ± 5.6 ms on Galileo, and Newton 26.5 ± 4.1 ms on Bernoulli.
 - Over long histories, a race counts just when its game isn't among the 200 that were seen most recently.
-- A challenge or a result that's cut short anywhere in its code is refused, and so is a link with a bad game or rival. Names are tidied, and they and "had seen these rolls" arrive through both kinds of link. Reading a link doesn't panic.
+- A challenge or a result that's cut short anywhere in its code is refused, and so is a link with a bad game or rival. Names are tidied, none is blank or "You", and they and "had seen these rolls" arrive through both kinds of link. Reading a link doesn't panic.
 - On generated ramps, the rails meet at no joint, and a bonus's label covers no rail or other label. The balls never overlap.
 - A ball is drawn crossing the line at exactly its time, and the graph's curve ends at the lead.
 - All that the page shows and does: the dice, the figures, the pixels of both canvases, the keys, the links, saving, the fit on a phone and what's in sight there, and that its views and handlers don't panic. A double click that moves, and a page that Back revives, are tested by test/chromium.py.

@@ -14,12 +14,23 @@ pub fn capped(typed: Str) -> Text {
   "{typed[..start]}{unicode.first_graphemes(typed[start..], max_characters)}"
 }
 
-pub fn tidied(typed: Str, if_blank: Str) -> Text {
+fn is_unseen(c: Char) -> Bool {
+  is_control_code = c is '\u{0}'..='\u{1f}' | '\u{7f}'..='\u{9f}'
+  c.is_space() or is_control_code or unicode.is_default_ignorable(c)
+}
+
+// The page calls its own player "You", so nobody else can be called that.
+fn is_no_name(name: Str) -> Bool {
+  seen = unicode.split_where(name, is_unseen).join("")
+  seen.is_empty() or unicode.equals_no_case(seen, "You")
+}
+
+pub fn tidied(typed: Str, if_unnamed: Str) -> Text {
   var plain = ""
   for c in typed.chars {
     if not sets_direction(c) { plain.push_char(c) }
   }
 
   name: Text = unicode.trim(capped(plain))
-  if name.is_empty() { if_blank } else { name }
+  if is_no_name(typed) or is_no_name(name) { if_unnamed } else { name }
 }

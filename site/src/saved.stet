@@ -6,6 +6,7 @@ import ./deal { GameNumber }
 import ./friend { Friend }
 import ./game { Game }
 import ./links
+import ./names
 import ./opponent { Opponent }
 import ./race { Outcome }
 import ./ramp { Move }
@@ -118,7 +119,20 @@ pub fn random_game(opponent: Rival) -> Progress {
 
 // This tab's game carries on. If the address names another, the top bar sees to leaving this one.
 pub fn opening_game() -> Progress {
-  @game_slot.value else linked_game() else random_game(@rival_slot.value)
+  @game_slot.value?.with_tidy_names() else linked_game() else random_game(@rival_slot.value)
+}
+
+// An earlier version may have saved a name that a link would no longer give.
+fn Progress.with_tidy_names(self) -> Progress {
+  Progress {
+    ..self,
+    challenger: @challenger.map(player => with_tidy_name(player, links.unnamed_challenger)),
+    answer: @answer.map(player => with_tidy_name(player, links.unnamed_answerer)),
+  }
+}
+
+fn with_tidy_name(player: Friend, if_unnamed: Str) -> Friend {
+  Friend { ..player, name: names.tidied(player.name, if_unnamed) }
 }
 
 pub fn has_damaged_link() -> Bool {
