@@ -1,6 +1,7 @@
 #!/usr/bin/env python3
 """Drives the built site in Chromium, for what a test's tab can't do."""
-import functools, http.server, itertools, json, os, shutil, subprocess, tempfile, threading, time
+import base64, contextlib, functools, http.server, itertools, json, os, shutil, subprocess, tempfile
+import threading, time
 
 
 class Tab:
@@ -50,6 +51,17 @@ class Tab:
         self.evaluate("sessionStorage.clear()")
         self.visit("/?game=3&rival=bernoulli")
         self.expect_heading("Roll 1 is a 5")
+
+    def open_challenge(self):
+        link = {"game": 3, "challenger": {"name": "Ann", "moves": "12345678"}}
+        code = base64.urlsafe_b64encode(json.dumps(link).encode()).decode().rstrip("=")
+        self.evaluate("sessionStorage.clear()")
+        self.visit(f"/?f={code}")
+
+    def press(self, keys):
+        for key in keys:
+            for kind in ["keyDown", "keyUp"]:
+                self.call("Input.dispatchKeyEvent", type=kind, key=key)
 
     def click(self, selector, across=0.5, count=1):
         """`across` is a share of the width, and a `count` of 2 is a double click's second half."""
@@ -109,21 +121,66 @@ def a_page_that_back_revives_has_the_moves_made_since(tab):
     tab.expect_heading("Roll 3 is a 2")
 
 
+CANVASES = "[...document.querySelectorAll('canvas')]"
+
+# A number for each canvas's pixels, which is 0 if it's blank. Reading a copy leaves it on the GPU.
+PICTURES = CANVASES + """.map(canvas => {
+    const pen = new OffscreenCanvas(canvas.width, canvas.height).getContext('2d', {willReadFrequently: true});
+    pen.drawImage(canvas, 0, 0);
+    const pixels = pen.getImageData(0, 0, canvas.width, canvas.height).data;
+    return pixels.reduce((sum, byte) => (sum * 31 + byte) % 1000000007, 0);
+})"""
+
+
+def still_pictures(tab):
+    """Waits until every canvas has been painted, and none is changing."""
+    deadline, earlier = time.monotonic() + 30, None
+    while (pictures := tab.evaluate(PICTURES)) != earlier or not (pictures and all(pictures)):
+        assert time.monotonic() < deadline, f"the pictures are {pictures}"
+        earlier = pictures
+        time.sleep(1)
+    return pictures
+
+
+def skip_to_the_finish(tab):
+    tab.expect("document.querySelector('.clocks + button').textContent", "Skip to the finish")
+    tab.evaluate("document.querySelector('.clocks + button').click()")
+    tab.expect("document.querySelector('.verdict').textContent", "You win by 0.369 s")
+
+
+def the_pictures_come_back_after_the_graphics_restart(tab, is_raced):
+    tab.open_challenge()
+    tab.press("1326784dd5" if is_raced else "132")
+    if is_raced:
+        skip_to_the_finish(tab)
+    else:
+        tab.expect_heading("Roll 4 is a 4")
+    pictures, text = still_pictures(tab), tab.evaluate("document.body.innerText")
+
+    tab.evaluate(f"restored = 0; {CANVASES}.forEach(it => it.oncontextrestored = () => restored++)")
+    tab.call("Browser.crashGpuProcess")
+    tab.expect("restored", len(pictures))
+    tab.expect(PICTURES, pictures)
+    assert tab.evaluate("document.body.innerText") == text
+
+
 class QuietHandler(http.server.SimpleHTTPRequestHandler):
     def log_message(self, *_):
         pass
 
 
-def main():
-    handler = functools.partial(QuietHandler, directory=os.environ["SITE"])
-    server = http.server.ThreadingHTTPServer(("127.0.0.1", 0), handler)
-    threading.Thread(target=server.serve_forever, daemon=True).start()
+# These draw canvases in the GPU's process, even on a machine that has no GPU.
+GPU_FLAGS = ["--enable-gpu", "--use-angle=swiftshader", "--enable-unsafe-swiftshader"]
+GPU_FLAGS += ["--ignore-gpu-blocklist", "--enable-gpu-rasterization"]
 
+
+@contextlib.contextmanager
+def new_browser(origin, *more_flags):
     program = os.environ.get("CHROME_PATH") or shutil.which("chromium")
     assert program, "Put chromium on PATH, or set CHROME_PATH"
     with tempfile.TemporaryDirectory(ignore_cleanup_errors=True) as profile:
         flags = ["--headless", "--remote-debugging-pipe", "--disable-background-networking"]
-        flags += ["--window-size=1280,900", f"--user-data-dir={profile}"]
+        flags += ["--window-size=1280,900", f"--user-data-dir={profile}", *more_flags]
         if os.geteuid() == 0:
             flags.append("--no-sandbox")  # Chromium has no sandbox of its own for root.
 
@@ -131,12 +188,26 @@ def main():
         command = ["sh", "-c", 'exec "$@" 3<&0 4>&1 >/dev/null 2>&1', "sh", program, *flags]
         with subprocess.Popen(command, stdin=subprocess.PIPE, stdout=subprocess.PIPE) as browser:
             try:
-                tab = Tab(browser, f"http://127.0.0.1:{server.server_port}")
-                a_double_click_that_slips_plays_one_roll(tab)
-                a_double_click_plays_one_roll_wherever_its_halves_land(tab)
-                a_page_that_back_revives_has_the_moves_made_since(tab)
+                yield Tab(browser, origin)
             finally:
                 browser.terminate()
+
+
+def main():
+    handler = functools.partial(QuietHandler, directory=os.environ["SITE"])
+    server = http.server.ThreadingHTTPServer(("127.0.0.1", 0), handler)
+    threading.Thread(target=server.serve_forever, daemon=True).start()
+    origin = f"http://127.0.0.1:{server.server_port}"
+
+    with new_browser(origin) as tab:
+        a_double_click_that_slips_plays_one_roll(tab)
+        a_double_click_plays_one_roll_wherever_its_halves_land(tab)
+        a_page_that_back_revives_has_the_moves_made_since(tab)
+
+    # Chromium gives up on a GPU that keeps crashing, so each of these has its own.
+    for is_raced in [True, False]:
+        with new_browser(origin, *GPU_FLAGS) as tab:
+            the_pictures_come_back_after_the_graphics_restart(tab, is_raced)
 
 
 main()
