@@ -164,6 +164,32 @@ def the_pictures_come_back_after_the_graphics_restart(tab, is_raced):
     assert tab.evaluate("document.body.innerText") == text
 
 
+def wipe_each_canvas_and_see_it_repainted(tab):
+    """Does to one canvas at a time what a browser does when it gives back a lost one."""
+    pictures = still_pictures(tab)
+    for i in range(len(pictures)):
+        tab.evaluate(f"""{{
+            const canvas = {CANVASES}[{i}];
+            canvas.getContext('2d').reset();
+            canvas.dispatchEvent(new Event('contextrestored'));
+        }}""")
+        tab.expect(PICTURES, pictures)
+
+
+def every_canvas_comes_back_however_often_it_is_wiped(tab):
+    tab.open_challenge()
+    wipe_each_canvas_and_see_it_repainted(tab)
+    tab.press("132")
+    wipe_each_canvas_and_see_it_repainted(tab)
+    tab.press("6784dd5")
+    skip_to_the_finish(tab)
+    wipe_each_canvas_and_see_it_repainted(tab)
+
+    # The slider holds the race in the middle.
+    tab.click(".replay input")
+    wipe_each_canvas_and_see_it_repainted(tab)
+
+
 class QuietHandler(http.server.SimpleHTTPRequestHandler):
     def log_message(self, *_):
         pass
@@ -203,6 +229,7 @@ def main():
         a_double_click_that_slips_plays_one_roll(tab)
         a_double_click_plays_one_roll_wherever_its_halves_land(tab)
         a_page_that_back_revives_has_the_moves_made_since(tab)
+        every_canvas_comes_back_however_often_it_is_wiped(tab)
 
     # Chromium gives up on a GPU that keeps crashing, so each of these has its own.
     for is_raced in [True, False]:
