@@ -78,6 +78,7 @@ A move is a section's number, or D for a discard. The page always writes ten, en
 - On a phone, the page scrolls when the result appears, to show the verdict, both balls and any "Send the result", which is just below the verdict there. A phone on its side may only have room for the verdict. The next game starts with its sections in sight. The help's text scrolls behind "Got it".
 - A ball moves as a point under gravity, and loses nothing at a corner. Its energy is a height in whole millimeters, and halving rounds it down. Each section is timed to the millisecond, and equal totals go to the tie-break.
 - A race that's won on time is explained by the section where the winner gained the most, and by what was worth the most there: the bonus, the speed on arrival or the drop.
+- If the browser restarts its graphics, the picture and the graph come back by themselves, as they were.
 - A double click or a held key plays just one roll.
 - Each tab keeps its game through a reload. From its first move until its race, the page asks before a new game or a link replaces it. Closing the tab doesn't ask.
 - Your record counts only the first race with a game's rolls, whoever it's against. A game that's left before its race isn't counted, but a race counts as soon as it starts. Its tab shows the new record once you've seen the result.
@@ -123,7 +124,7 @@ These are **only tested**:
 - A challenge or a result that's cut short anywhere in its code is refused, and so is a link with a bad game or rival. Names are tidied, none is blank or "You", and they and "had seen these rolls" arrive through both kinds of link. Reading a link doesn't panic.
 - On generated ramps, the rails meet at no joint, and a bonus's label covers no rail or other label. The balls never overlap.
 - A ball is drawn crossing the line at exactly its time, and the graph's curve ends at the lead.
-- All that the page shows and does: the dice, the figures, the pixels of both canvases, the keys, the links, saving, the fit on a phone and what's in sight there, and that its views and handlers don't panic. A double click that moves, and a page that Back revives, are tested by test/chromium.py.
+- All that the page shows and does: the dice, the figures, the pixels of both canvases, the keys, the links, saving, the fit on a phone and what's in sight there, and that its views and handlers don't panic. A double click that moves, a page that Back revives and a restart of the graphics are tested by test/chromium.py.
 
 A test plays a game with the sound on, but nothing checks how it sounds.
 

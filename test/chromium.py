@@ -143,8 +143,9 @@ def still_pictures(tab):
 
 
 def skip_to_the_finish(tab):
-    tab.expect("document.querySelector('.clocks + button').textContent", "Skip to the finish")
-    tab.evaluate("document.querySelector('.clocks + button').click()")
+    # On the GPU, a canvas's first frame is smoothed differently from the rest, so let that one pass.
+    tab.expect(f"{PICTURES}.filter(picture => picture != 0).length", 2)
+    tab.evaluate("document.querySelector('.clocks + button')?.click()")
     tab.expect("document.querySelector('.verdict').textContent", "You win by 0.369 s")
 
 

@@ -3,7 +3,7 @@ import browser
 import ./colors
 import ./columns
 import ./lead { Sample }
-import ./painter { Extent, Painter, Point }
+import ./painter { Painter, Point, Sheet }
 import ./playback
 import ./race { Race }
 import ./ramp { section_count }
@@ -48,10 +48,10 @@ pub view Graph(shown: Race) {
 }
 
 fn keep_painted(element: HTMLCanvasElement, samples: List<Sample>) {
-  var painted: (F64, Extent)? = none
+  var painted: (F64, Sheet)? = none
   loop {
     _ = await Window.next_frame()
-    wanted = (@known_until, painter.extent_of(element))
+    wanted = (@known_until, painter.sheet_of(element))
     if wanted == painted { continue }
     canvas = painter.prepare(element) else return
     paint(canvas, samples.filter(sample => sample.along <= wanted.0))

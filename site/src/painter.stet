@@ -13,14 +13,24 @@ pub fn Point.toward(self, other: Point, share: F64) -> Point {
   @moved((other.x - @x) * share, (other.y - @y) * share)
 }
 
-// A canvas's size in CSS pixels, and how many of the screen's pixels go across each.
-pub data Extent { width: F64, height: F64, pixel_ratio: F64 }
+// When the browser restarts its graphics, it gives each canvas back blank.
+var wipe_count = 0
 
-pub fn extent_of(canvas: HTMLCanvasElement) -> Extent {
-  Extent {
+task count_wipes {
+  // The event doesn't bubble, so it's heard on its way down.
+  document.on_contextrestored(_ => @wipe_count += 1, capture: true)
+}
+
+// What a canvas is painted on, so a new one has to be painted again. Its size is in CSS pixels, and
+// `pixel_ratio` is how many of the screen's pixels go across each.
+pub data Sheet { width: F64, height: F64, pixel_ratio: F64, wipe_count: Int }
+
+pub fn sheet_of(canvas: HTMLCanvasElement) -> Sheet {
+  Sheet {
     width: F64(canvas.client_width),
     height: F64(canvas.client_height),
     pixel_ratio: window.device_pixel_ratio,
+    wipe_count: @wipe_count,
   }
 }
 
@@ -32,7 +42,7 @@ pub type Painter {
 
 // Wipes the canvas, and gives it as many pixels as it covers on the screen.
 pub fn prepare(canvas: HTMLCanvasElement) -> Painter? {
-  Extent { width, height, pixel_ratio } = extent_of(canvas)
+  Sheet { width, height, pixel_ratio, .. } = sheet_of(canvas)
   canvas.width = (width * pixel_ratio).round().to_int_clamped(1, 16_384)
   canvas.height = (height * pixel_ratio).round().to_int_clamped(1, 16_384)
   pen = try canvas.get_context("2d")

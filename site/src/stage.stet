@@ -4,7 +4,7 @@ import ./balls { Lane }
 import ./bonus_labels
 import ./colors
 import ./columns
-import ./painter { Extent, Painter }
+import ./painter { Painter, Sheet }
 import ./playback
 import ./rails
 import ./scene { Scene, Track }
@@ -36,7 +36,7 @@ fn place_under(event: PointerEvent) {
 // This only paints a frame that differs from the last, so a still picture costs next to nothing.
 fn keep_painted(element: HTMLCanvasElement) {
   var shown = current_scene()
-  var shown_extent: Extent? = none
+  var shown_sheet: Sheet? = none
   var last_frame = 0.0
   loop {
     now = await Window.next_frame()
@@ -47,11 +47,11 @@ fn keep_painted(element: HTMLCanvasElement) {
 
     last_frame = now
 
-    extent = painter.extent_of(element)
-    if next == shown and extent == shown_extent { continue }
+    sheet = painter.sheet_of(element)
+    if next == shown and sheet == shown_sheet { continue }
     if painter.prepare(element) is some(canvas) { paint(canvas, next) }
     shown = next
-    shown_extent = extent
+    shown_sheet = sheet
   }
 }
 
