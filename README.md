@@ -10,10 +10,6 @@ It's written in Stet, whose pages are experimental. It has only been tried in Ch
     stet prove           # proves the claims
     stet release         # writes site/dist, to be served at the top of a site
 
-## An open question
-
-Should the tie-break also settle a race between identical ramps? Two players can build the same ramp and fill it on different rolls: in game 3, `12345678` and `12D45678D3` both build 54243325. The tie-break's ticket speaks of any equal times, but SPEC.md says that identical ramps always tie, and the ticket doesn't withdraw that. So such a race is still a dead heat.
-
 ## How to play
 
 Click an empty section, or press 1 to 8, to put the roll there. Pointing at one, or tabbing to it, previews it. D discards the roll, which you may do twice, and N starts a new game.
@@ -48,7 +44,7 @@ Two people play by links, with no server.
 - A reload plays the race again, but a result that you've already seen can be sent at once.
 - All friends share one tally, "Against friends". Watching a result changes no tally, but counts as having seen its rolls from the moment that it opens. A watcher has nothing to retry, and "Challenge a friend" only deals the game.
 - If a player's record had the game before their race, both kinds of link say so from the start: "Ann had seen these rolls". A race that was saved before friends could play is taken to be a first try.
-- A reload keeps a friend's game or a result. Both links ask before replacing an unfinished game, even one with the same number, but the very challenge that the tab is playing carries on.
+- A reload keeps a friend's game or a result. Both links ask before replacing an unfinished game or an unsent result, even one with the same number, but the very challenge that the tab is playing carries on.
 - A challenge or a result that's cut short, or whose moves break the rules or leave a ramp unfinished, gets "This link is damaged". So does a link such as `/?game=744334&rival=newton`, if its game isn't a number from 1 to 999999, or its rival isn't `galileo`, `bernoulli` or `newton`. The rival may be left out. A damaged link changes neither the tab's game nor the record, even if the tab's race then plays again.
 
 ### The link's form
@@ -111,7 +107,7 @@ A time here is the one on the clock, which adds up sections that are each rounde
 | The ramp in hindsight is made from the ten rolls, and no ramp that's made from them is faster. | hindsight.stet |
 | The record adds a result once, to the right column against the right rival, unless it remembers that game. Friends count as one rival, and marking a game as seen changes no tally. A game that's raced or marked becomes the newest of up to 200, and the others keep their order. Only the oldest is forgotten, and only to make room for a new one. | record.stet |
 | Replaying a save gives its course, rolls and rival, and your moves in order. If it has a move that isn't allowed, it stops just before that one. | saved.stet |
-| No button, key or link replaces the tab's game without passing the check that asks before leaving. When that check asks, and what, is only tested. | app.stet |
+| A button, key or link only starts another game once it has passed the check that asks before leaving. When that check asks, and that nothing else replaces the tab's game, are only tested. | app.stet |
 | Dealing a game never crashes. Playing a turn, working out a race, replaying any saved moves and finding the ramp in hindsight never crash or hang. Running out of memory or stack isn't covered. | deal.stet, game.stet, race.stet, saved.stet, hindsight.stet |
 
 These are **only tested**:
