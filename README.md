@@ -35,7 +35,7 @@ A ball that's faster, even by a millisecond, wins. When the times are equal, the
 Two people play by links, with no server.
 
 1. **Send.** Once your race's result has been shown, "Challenge a friend" copies a link with the game, your moves and your name. Until then, its link only deals the same game against the computer.
-2. **Play.** Your friend gets the same course and rolls, with you as the second player. They see each of your moves after they've played that roll, and no forecasts. "Retry these rolls" keeps you as their rival, and new rolls go back to the computer rival that they last chose.
+2. **Play.** Your friend gets the same course and rolls, with you as the second player. They see each of your moves after they've played that roll, and no forecasts. Your time isn't shown before the race. "Retry these rolls" keeps you as their rival, and new rolls go back to the computer rival that they last chose.
 3. **Answer.** After that race, "Send the result" copies a link that plays it for anyone, with both players by name and no moves to make. It's the bright button there, next to the name's field. For a watcher, and against the computer, the bright one is "Play new rolls".
 
 - A name is optional, remembered, trimmed, at most 16 characters, and shown as plain text. Without one, a sender is "Challenger" and whoever answers is "Friend". A character is what a person sees as one, such as a flag. The invisible codes that override the direction of text are dropped, since they could reverse a time.
