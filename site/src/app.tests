@@ -2,7 +2,7 @@ import random { Rng }
 import test_tabs { BrowserTab, css, open_tab, role, wait }
 import ./deal
 import ./physics
-import ./playing { finish_game, open_game, play, row, winning_moves }
+import ./playing { finish_game, open_game, open_link, ordered_moves, play, row, winning_moves }
 import ./ramp { Drops, Section }
 import ./words
 
@@ -37,7 +37,7 @@ test "there are only two discards, and a double click spends just one" {
 
 test "the rival gets the rolls that it still needs after your ramp is full" {
   tab = open_game()
-  play(tab, "12345678")
+  play(tab, ordered_moves)
   expect tab.is_visible("Roll 9 is a 6") and tab.is_disabled("Discard it")
   expect tab.is_visible("Bernoulli tried 2 moves against 6 futures, and discarded the 5.")
   wait(2s)
@@ -46,9 +46,8 @@ test "the rival gets the rolls that it still needs after your ramp is full" {
 }
 
 test "the race still starts if the rival needs both of the last two rolls" {
-  tab = open_tab("/?game=6&rival=galileo")
-  tab.set_frame_rate(5)
-  play(tab, "12345678")
+  tab = open_link("/?game=6&rival=galileo")
+  play(tab, ordered_moves)
   wait(1500ms)
   expect tab.is_visible("Roll 10 is a 6")
   wait(1s)

@@ -1,8 +1,7 @@
 // Links that only deal a game. opponent.tests has the damaged challenges.
 import test_tabs { css }
-import ./links { result_code }
 import ./playing {
-  challenge, finish_game, losing_moves, open_game, open_link, play, row, winning_moves,
+  challenge, finish_game, losing_moves, open_game, open_link, play, result_link, row, winning_moves,
 }
 
 with test_tabs
@@ -66,7 +65,7 @@ test "whatever the tab is showing, a damaged link changes neither its game nor t
   match showing {
     :building => play(tab, "321")
     :unsent_result => finish_game(tab, winning_moves)
-    :watched_result => tab.visit("/?f={result_code(losing_moves, winning_moves)}")
+    :watched_result => tab.visit(result_link(losing_moves, winning_moves))
   }
 
   // Game 3 isn't the newest here, so marking it as seen would show.

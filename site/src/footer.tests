@@ -1,7 +1,7 @@
 import test_tabs { css, wait }
 import ./playing {
-  challenge, challenge_button, finish_game, listed_rolls, losing_moves, open_game, open_link, play,
-  row, send, winning_moves,
+  anns_challenge, challenge, challenge_button, finish_game, listed_rolls, losing_moves, open_game,
+  open_link, ordered_moves, play, play_by_keys, send, winning_moves,
 }
 
 with test_tabs
@@ -33,7 +33,7 @@ test "the name's field takes 16 characters" {
 test "spare discards take the rolls that a sender never saw" {
   set_time_limit(120s)
   first = open_game()
-  finish_game(first, "12345678")
+  finish_game(first, ordered_moves)
   bob = open_link(send(first, challenge_button), browser: "bob")
   play(bob, losing_moves)
   bob.click("Skip to the finish")
@@ -80,7 +80,7 @@ test "the bright button sends the result after your race against a friend, and o
   finish_game(tab, winning_moves)
   expect tab.texts(bright) == ["Play new rolls"]
 
-  tab.visit(challenge("Ann", "12345678"))
+  tab.visit(anns_challenge())
   finish_game(tab, "d1234568d7")
   expect tab.texts(bright) == ["Send the result"] and tab.is_visible("Play new rolls")
 
@@ -91,9 +91,9 @@ test "the bright button sends the result after your race against a friend, and o
 
 test "the button that sends a result is next to the name's field, and needs no scrolling" {
   set_time_limit(120s)
-  bob = open_link(challenge(each("Ann", "WWWWWWWWWWWWWWWW"), "12345678"))
+  bob = open_link(challenge(each("Ann", "WWWWWWWWWWWWWWWW"), ordered_moves))
   bob.resize(1280, 800)
-  for move in "d1234568d7".chars { bob.press("{move}") }
+  play_by_keys(bob, "d1234568d7")
   wait(9s)
 
   (button, field) = (bob.bounding_box("Send the result"), bob.bounding_box(css(".name input")))

@@ -1,6 +1,7 @@
 import test_tabs { BrowserTab, css, wait }
-import ./links { result_code }
-import ./playing { copied_moves, finish_game, losing_moves, open_game, winning_moves }
+import ./playing {
+  copied_moves, finish_game, losing_moves, open_game, result_link, winning_moves, x_along,
+}
 
 with test_tabs
 
@@ -8,7 +9,7 @@ with test_tabs
 fn filled_for(tab: BrowserTab, along: F64, lead_ms: F64, most: F64, least: F64) -> Str {
   box = tab.bounding_box(css("#graph"))
   y = 8.0 + (most - lead_ms) / (most - least) * (box.height - 16.0)
-  color = tab.color_at(css("#graph"), (0.7 + along) / 9.2 * box.width, y)
+  color = tab.color_at(css("#graph"), x_along(box.width, along), y)
   if color.a == 0 { "nobody" } else if color.r > color.b { "you" } else { "rival" }
 }
 
@@ -58,7 +59,7 @@ test "a result that replaces a finished race gets its own graph" {
   set_time_limit(120s)
   tab = open_game()
   finish_game(tab, winning_moves)
-  tab.visit("/?f={result_code(copied_moves, losing_moves)}")
+  tab.visit(result_link(copied_moves, losing_moves))
   tab.click("Skip to the finish")
   wait(1s)
   expect filled_for(tab, 3.5, -370.0, 50.0, -600.0) == "rival"

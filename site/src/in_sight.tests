@@ -2,7 +2,7 @@
 import test_tabs { BoundingBox, BrowserTab, css, open_blank_tab, wait }
 import ./friend { Friend, any_plan }
 import ./links { Link }
-import ./playing { challenge, play, send, winning_moves }
+import ./playing { anns_challenge, play, play_by_keys, send, winning_moves }
 
 with test_tabs
 
@@ -46,7 +46,7 @@ fn see_result(tab: BrowserTab, skips: Bool) {
 test "a phone shows who won, to the player and to a watcher, and then the next game's sections" {
   set_time_limit(120s)
   (screen, skips) = (each(phone, small_phone, phone_on_its_side), each(true, false))
-  bob = screen.open(challenge("Ann", "12345678"))
+  bob = screen.open(anns_challenge())
   play(bob, "d1234568d7")
   see_result(bob, skips)
   expect bob.is_visible("Ann wins on the tie-break") and bob.is_visible("Send the result")
@@ -87,7 +87,7 @@ test "any result comes into sight from wherever the page was, and so does the ga
   set_time_limit(120s)
   (screen, sitting) = (each(phone, small_phone, phone_on_its_side), each(Sitting.all))
   tab = screen.open(sitting.address(screen.width))
-  for move in winning_moves.chars { tab.press("{move}") }
+  play_by_keys(tab, winning_moves)
   for down in [-2000.0, 2000.0] {
     scroll_page(tab, down)
     wait(10s)

@@ -1,16 +1,13 @@
 // Leaving a race against a friend before its result has been sent.
 import test_tabs { BrowserTab, css, wait }
-import ./links { result_code }
 import ./playing {
-  challenge, challenge_button, finish_game, losing_moves, open_game, open_link, play, row, send,
-  winning_moves,
+  anns_challenge, challenge, challenge_button, finish_game, losing_moves, open_game, open_link,
+  ordered_moves, play, result_link, row, send, watch, winning_moves,
 }
 
 with test_tabs
 
 const question = "Leave without sending the result?"
-
-fn anns_challenge() -> Text { challenge("Ann", "12345678") }
 
 fn stay(tab: BrowserTab) {
   expect tab.is_visible(question) and tab.is_visible("Leave it")
@@ -52,8 +49,7 @@ test "a counted race against a friend asks before it's replaced, until its resul
   expect bob.count(css("dialog")) == 0
   bob.click("Skip to the finish")
   bob.type("Your name", "Bob")
-  watcher = open_link(send(bob, "Send the result"), browser: "watcher")
-  watcher.click("Skip to the finish")
+  watcher = watch(send(bob, "Send the result"))
   expect watcher.texts(css(".seen, h2")) == ["Bob wins by 0.369 s"]
 
   expect_new_rolls_unasked(bob)
@@ -94,14 +90,13 @@ test "a race against the computer doesn't ask, and nor does a watched result" {
   finish_game(first, winning_moves)
   expect_new_rolls_unasked(first)
 
-  watcher = open_link("/?f={result_code(losing_moves, winning_moves)}", browser: "watcher")
-  watcher.click("Skip to the finish")
+  watcher = watch(result_link(losing_moves, winning_moves))
   expect_new_rolls_unasked(watcher)
 }
 
 test "agreeing to leave an unfinished game doesn't give up a race that has started meanwhile" {
   bob = open_link(challenge("Ann", winning_moves))
-  play(bob, "12345678")
+  play(bob, ordered_moves)
   if each(true, false) { bob.press("n") } else { bob.visit("/?game=7&rival=newton") }
   wait(3s)
   expect bob.is_visible("Leave this game unfinished?")
@@ -135,8 +130,8 @@ test "no button, key or link takes an unsent result away unless you agree" {
 
   for link in [
     anns_challenge(),
-    challenge("Cy", "12345678"),
-    "/?f={result_code("12345678", winning_moves)}",
+    challenge("Cy", ordered_moves),
+    result_link(ordered_moves, winning_moves),
     "/?game=3",
     "/?game=7&rival=newton",
     "/?f=",

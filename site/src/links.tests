@@ -1,4 +1,5 @@
 import ./friend { any_plan }
+import ./playing { ordered_moves }
 
 // These write the codes of game 3 by hand, from the form in README.md.
 pub fn challenge_code(name: Str, moves: Str) -> Text {
@@ -58,13 +59,14 @@ test "either player's moves are refused if they break a rule or leave the ramp u
     "01234567",
     "",
   )
-  good = "12345678"
+  good = ordered_moves
   expect read_code(result_code(good, good)) is not none
   expect read_code(challenge_code("Ann", bad)) is none
   expect read_code(result_code(bad, good)) is none and read_code(result_code(good, bad)) is none
 }
 
 test "a name that was written into a link by hand is tidied too" {
-  expect read_code(challenge_code(" ", "12345678"))?.challenger.name == "Challenger"
-  expect read_code(challenge_code("W".repeat(999), "12345678"))?.challenger.name == "W".repeat(16)
+  expect read_code(challenge_code(" ", ordered_moves))?.challenger.name == "Challenger"
+  expect read_code(challenge_code("W".repeat(999), ordered_moves))?.challenger.name
+    == "W".repeat(16)
 }

@@ -1,13 +1,15 @@
 // Players whose names can't be seen, or would pass for you, on the page.
 import test_tabs { css }
-import ./playing { challenge, finish_game, open_link, send, winning_moves }
+import ./playing {
+  anns_challenge, challenge, finish_game, open_link, ordered_moves, send, watch, winning_moves,
+}
 
 with test_tabs
 
 test "a challenger who's called You, or nothing that shows, is the Challenger" {
   name = each("You", "yOU", "\u{200b}", "\u{3164}", "You\u{200b}")
   bob = open_link(challenge(name, winning_moves))
-  finish_game(bob, "12345678")
+  finish_game(bob, ordered_moves)
   expect bob.texts(css("h2, .clock b")) == ["Challenger wins by 0.369 s", "You", "Challenger"]
 }
 
@@ -18,11 +20,10 @@ test "a name that's only like those arrives whole" {
 
 test "whoever answers as “you” is the Friend" {
   set_time_limit(120s)
-  bob = open_link(challenge("Ann", "12345678"))
+  bob = open_link(anns_challenge())
   finish_game(bob, winning_moves)
   bob.type("Your name", "you")
-  watcher = open_link(send(bob, "Send the result"), browser: "watcher")
-  watcher.click("Skip to the finish")
+  watcher = watch(send(bob, "Send the result"))
   expect watcher.texts(css("h2")) == ["Friend wins by 0.369 s"]
 }
 

@@ -1,5 +1,5 @@
 // Playing a friend's challenge on the page.
-import test_tabs { css, wait }
+import test_tabs { css }
 import ./playing {
   challenge, finish_game, listed_rolls, losing_moves, open_game, open_link, play, row,
   winning_moves,

@@ -1,11 +1,11 @@
 import test_tabs { css, wait }
-import ./playing { listed_rolls, open_game, play }
+import ./playing { listed_rolls, open_game, ordered_moves, play }
 
 with test_tabs
 
 test "the result lists all ten rolls with both players' moves, and not before" {
   tab = open_game()
-  play(tab, "12345678")
+  play(tab, ordered_moves)
   wait(2s)
   expect listed_rolls(tab) == ""
   tab.click("Skip to the finish")

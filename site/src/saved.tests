@@ -1,5 +1,7 @@
 import test_tabs { css, open_tab, wait }
-import ./playing { copied_moves, finish_game, losing_moves, open_game, play, row, winning_moves }
+import ./playing {
+  copied_moves, finish_game, losing_moves, open_game, play, row, send, winning_moves,
+}
 
 with test_tabs
 
@@ -203,10 +205,8 @@ test "a copied link gives a friend the same course, rolls and rival" {
   yours = open_tab("/")
   yours.click("Newton hard")
   play(yours, "1234")
-  yours.click(css("footer button"))
-  (_, query) = (yours.copied() else "").cut('?')
 
-  friends = open_tab("/?{query else ""}", browser: "friend")
+  friends = open_tab(send(yours, css("footer button")), browser: "friend")
   play(friends, "1234")
   expect friends.texts(css(".sign")) == yours.texts(css(".sign"))
   expect row(friends, "you") == row(yours, "you") and row(friends, "rival") == row(yours, "rival")

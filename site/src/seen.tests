@@ -1,8 +1,10 @@
 // Which games a full record remembers, on the page.
 import json
 import test_tabs { BrowserTab, css }
-import ./links { result_code }
-import ./playing { challenge, finish_game, losing_moves, open_game, open_link, send, winning_moves }
+import ./playing {
+  anns_challenge, finish_game, losing_moves, open_game, open_link, ordered_moves, result_link, send,
+  watch, winning_moves,
+}
 import ./record { Record }
 
 with test_tabs
@@ -18,11 +20,9 @@ fn watch_elsewhere(tab: BrowserTab, first: Int, last: Int) {
   tab.store(:local, "record", json.encode(record))
 }
 
-fn result_of_game_3() -> Text { "/?f={result_code(losing_moves, winning_moves)}" }
-
 // Gives the tally against friends, and what the result tells its watcher about the rolls.
 fn beat_ann(tab: BrowserTab) -> List<Text> {
-  tab.visit(challenge("Ann", "12345678"))
+  tab.visit(anns_challenge())
   finish_game(tab, winning_moves)
   watcher = open_link(send(tab, "Send the result"), browser: "watcher")
   tab.texts(css(".record")) + watcher.texts(css(".seen"))
@@ -41,7 +41,7 @@ test "the oldest game of a full record outlasts the next, if you watch or race i
   reminder = each(Reminder.all)
   match reminder {
     :nothing => {}
-    :watching => tab.visit(result_of_game_3())
+    :watching => tab.visit(result_link(losing_moves, winning_moves))
     :racing => {
       tab.click("Retry these rolls")
       finish_game(tab, winning_moves)
@@ -49,7 +49,7 @@ test "the oldest game of a full record outlasts the next, if you watch or race i
   }
 
   tab.visit("/?game=7&rival=galileo")
-  finish_game(tab, "12345678")
+  finish_game(tab, ordered_moves)
   expect beat_ann(tab) == if reminder == :nothing { counted } else { not_counted }
   expect stored_record(tab).against(:computer(:bernoulli)) == record.Tally { lost: 1 }
 }
@@ -59,7 +59,7 @@ test "a game that you've watched again is remembered for 199 more, and not for 2
   tab = open_game()
   finish_game(tab, losing_moves)
   watch_elsewhere(tab, 1000, 1198)
-  tab.visit(result_of_game_3())
+  tab.visit(result_link(losing_moves, winning_moves))
   (last, expected) = each((2198, not_counted), (2199, counted))
   watch_elsewhere(tab, 2000, last)
   expect beat_ann(tab) == expected
@@ -68,8 +68,8 @@ test "a game that you've watched again is remembered for 199 more, and not for 2
 test "a race that's played back is seen again, whether it's yours or one that you watched" {
   set_time_limit(120s)
   is_yours = each(true, false)
-  tab = if is_yours { open_game() } else { open_link(result_of_game_3()) }
-  if is_yours { finish_game(tab, losing_moves) } else { tab.click("Skip to the finish") }
+  tab = if is_yours { open_game() } else { watch(result_link(losing_moves, winning_moves)) }
+  if is_yours { finish_game(tab, losing_moves) }
   tallies = stored_record(tab).tallies
 
   watch_elsewhere(tab, 1000, 1000)

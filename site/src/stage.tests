@@ -1,5 +1,8 @@
 import test_tabs { BrowserTab, TestColor, css, wait }
-import ./playing { amber, blue, finish_game, losing_moves, open_game, play, row, winning_moves }
+import ./playing {
+  amber, blue, finish_game, losing_moves, open_game, ordered_moves, play, row, winning_moves,
+  x_along,
+}
 
 with test_tabs
 
@@ -16,7 +19,7 @@ fn color_at(
 ) -> TestColor {
   box = tab.bounding_box(css("#stage"))
   y = 48.0 + depth / deepest * (box.height - 72.0) - lift
-  tab.color_at(css("#stage"), (0.7 + along) / 9.2 * box.width, y)
+  tab.color_at(css("#stage"), x_along(box.width, along), y)
 }
 
 test "each ramp is drawn with its own drops" {
@@ -92,7 +95,7 @@ fn has_dotted_line(tab: BrowserTab) -> Bool {
 // How many pixels are amber, and how many blue, in 60 down the picture around this depth.
 fn both_colors(tab: BrowserTab, along: F64, depth: F64, deepest: F64) -> List<Int> {
   box = tab.bounding_box(css("#stage"))
-  (x, y) = ((0.7 + along) / 9.2 * box.width, 48.0 + depth / deepest * (box.height - 72.0))
+  (x, y) = (x_along(box.width, along), 48.0 + depth / deepest * (box.height - 72.0))
   pixels = List.filled_by(60, i => tab.color_at(css("#stage"), x, y + 10.0 - F64(i)))
   [amber, blue].map(color => pixels.count(pixel => is_near(pixel, color)))
 }
@@ -114,6 +117,6 @@ test "both rails show where the ramps meet" {
 test "both balls show in full where they finish together" {
   tab = open_game()
   if each(false, true) { tab.resize(360, 640) }
-  finish_game(tab, "12345678")
+  finish_game(tab, ordered_moves)
   expect both_colors(tab, 8.0, 28.0, 29.0).all(count => count >= 14)
 }

@@ -1,7 +1,9 @@
 // Races with equal times, on the page.
 import test_tabs { BrowserTab, css, wait }
-import ./links { result_code }
-import ./playing { challenge, challenge_button, finish_game, open_game, open_link, row, send }
+import ./playing {
+  challenge, challenge_button, finish_game, open_game, open_link, ordered_moves, result_link, row,
+  send, watch,
+}
 
 with test_tabs
 
@@ -91,20 +93,13 @@ test "identical ramps tie, though one was filled a roll later" {
   ]
 }
 
-// Each of these runs 4.653 s.
-const anns_moves = "12345678"
+// These run 4.653 s, as Ann's `ordered_moves` do.
 const bobs_moves = "d1234568d7"
 
 const ann_wins: List<Text> = [
   "Ann wins on the tie-break",
   "The times are equal, but Ann filled their ramp on roll 8, and Bob on roll 10.",
 ]
-
-fn watch(link: Str) -> BrowserTab {
-  watcher = open_link(link, browser: "watcher")
-  watcher.click("Skip to the finish")
-  watcher
-}
 
 fn watched_result(verdict: List<Text>) -> List<Text> {
   verdict + ["4.653 s", "4.653 s", "Against friends: 0 won, 0 lost"]
@@ -113,7 +108,7 @@ fn watched_result(verdict: List<Text>) -> List<Text> {
 test "a challenger wins on the tie-break, for whoever answers and for a watcher" {
   set_time_limit(120s)
   ann = open_game()
-  finish_game(ann, anns_moves)
+  finish_game(ann, ordered_moves)
   ann.type("Your name", "Ann")
   bob = open_link(send(ann, challenge_button), browser: "bob")
   finish_game(bob, bobs_moves)
@@ -133,7 +128,7 @@ test "a challenger wins on the tie-break, for whoever answers and for a watcher"
 test "the same player wins if the other one sent the challenge" {
   set_time_limit(120s)
   ann = open_link(challenge("Bob", bobs_moves))
-  finish_game(ann, anns_moves)
+  finish_game(ann, ordered_moves)
   expect shown_result(ann) == [
     "You win on the tie-break",
     "The times are equal, but you filled your ramp on roll 8, and Bob on roll 10.",
@@ -153,15 +148,15 @@ test "friends have a dead heat if they filled their ramps together, or built the
     ("12d45678d3", "Identical ramps always tie."),
   )
 
-  bob = open_link(challenge("Ann", anns_moves + "dd"))
+  bob = open_link(challenge("Ann", ordered_moves + "dd"))
   finish_game(bob, moves)
   expect shown_result(bob)
     == ["A dead heat", explanation, "4.653 s", "4.653 s", "Against friends: 0 won, 0 lost, 1 tied"]
 }
 
 test "a result from before the tie-break is settled by it, with or without its spare discards" {
-  code = result_code(anns_moves + each("dd", ""), bobs_moves)
-  expect shown_result(watch("/?f={code}")) == watched_result(ann_wins)
+  link = result_link(ordered_moves + each("dd", ""), bobs_moves)
+  expect shown_result(watch(link)) == watched_result(ann_wins)
 }
 
 test "a race that was recorded as a tie before the tie-break stays one in the record" {

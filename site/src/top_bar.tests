@@ -1,5 +1,5 @@
-import test_tabs { BrowserTab, css, open_tab, wait }
-import ./playing { open_game, play, row, winning_moves }
+import test_tabs { BrowserTab, css, wait }
+import ./playing { open_game, open_link, ordered_moves, play, row, winning_moves }
 
 with test_tabs
 
@@ -24,7 +24,7 @@ test "a half-built ramp is only left if you say so" {
 
 test "a full ramp that's waiting for the rival's is only left if you say so" {
   tab = open_game()
-  play(tab, "12345678")
+  play(tab, ordered_moves)
   tab.click("New game")
   expect tab.is_visible("Leave it")
   tab.press("escape")
@@ -53,8 +53,7 @@ test "from its first move until its race, a game stays as it is unless you agree
   way = each(WayOut.all)
 
   // Galileo needs all ten rolls in this game, so your full ramp waits for two of them.
-  tab = open_tab("/?game=6&rival=galileo")
-  tab.set_frame_rate(5)
+  tab = open_link("/?game=6&rival=galileo")
   for turn in 1..=9 {
     if turn <= 8 { tab.press("{turn}") } else { wait(1500ms) }
     before = position(tab)

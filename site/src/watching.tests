@@ -1,16 +1,11 @@
 // Sending a result, and watching one.
 import test_tabs { BrowserTab, css, wait }
-import ./links { result_code }
 import ./playing {
-  challenge, challenge_button, finish_game, losing_moves, open_game, open_link, play, row, send,
-  winning_moves,
+  challenge, challenge_button, finish_game, losing_moves, open_game, open_link, play, result_link,
+  row, send, winning_moves,
 }
 
 with test_tabs
-
-fn result_link(anns_moves: Str, bobs_moves: Str) -> Text {
-  "/?f={result_code(anns_moves, bobs_moves)}"
-}
 
 test "a result plays the same race with both names, through a reload, and changes no tally" {
   set_time_limit(120s)
