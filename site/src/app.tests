@@ -1,5 +1,5 @@
 import random { Rng }
-import test_tabs { BrowserTab, css, open_tab, role, wait }
+import test_tabs { BrowserTab, css, role, wait }
 import ./deal
 import ./physics
 import ./playing { finish_game, open_game, open_link, ordered_moves, play, row, winning_moves }
@@ -52,11 +52,6 @@ test "the race still starts if the rival needs both of the last two rolls" {
   expect tab.is_visible("Roll 10 is a 6")
   wait(1s)
   expect tab.is_visible("Skip to the finish") and row(tab, "you") == "56612115"
-}
-
-test "a link that makes no sense gives a new game" {
-  tab = open_tab(each("/?game=0", "/?game=x&rival=y", "/?game=99999999999999999999"))
-  expect tab.is_enabled("Section 1")
 }
 
 test "the outlook follows the section that you point at, and then your moves" {

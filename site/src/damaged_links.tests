@@ -1,5 +1,5 @@
-// Links that only deal a game. opponent.tests has the damaged challenges.
-import test_tabs { css }
+// Which links are called damaged, and what the page does with one.
+import test_tabs { BrowserTab, css }
 import ./playing {
   challenge, finish_game, losing_moves, open_game, open_link, play, result_link, row, winning_moves,
 }
@@ -8,23 +8,43 @@ with test_tabs
 
 const message = "This link is damaged"
 
-const damaged: List<Text> = [
-  "/?game=", "/?game=744334.", "/?game=0", "/?game=1000000", "/?game=744334&rival=new",
-  "/?game=744334&rival=",
-]
+fn damaged_links() -> List<Text> {
+  bad_game_or_rival: List<Text> = [
+    "/?game=", "/?game=744334.", "/?game=0", "/?game=1000000", "/?game=99999999999999999999",
+    "/?game=x&rival=y", "/?game=744334&rival=new", "/?game=744334&rival=",
+  ]
 
-test "a link with a bad game or rival says so, asks nothing, and leaves your moves" {
+  whole = challenge("Ann", winning_moves)
+  cut_short: List<Text> = [whole[..whole.size - 1], "/?f=", "/?f"]
+  bad_moves = ["112345678", "ddd12345678", "1234567"].map(moves => challenge("Ann", moves))
+  bad_game_or_rival + cut_short + bad_moves
+}
+
+fn game_and_record(tab: BrowserTab) -> (Text?, Text?) {
+  (tab.stored(:tab, "game"), tab.stored(:local, "record"))
+}
+
+test "a damaged link says so once, asks nothing, and leaves the game and the record alone" {
   set_time_limit(120s)
   tab = open_game()
   play(tab, "321")
-  for link in damaged {
+  kept = game_and_record(tab)
+  for link in damaged_links() {
     tab.visit(link)
     expect tab.is_visible(message) and tab.count(css("dialog")) == 0
-    expect row(tab, "you") == "245....."
+    expect row(tab, "you") == "245....." and game_and_record(tab) == kept
   }
+
+  tab.reload()
+  expect not tab.is_visible(message)
 }
 
-test "it says so in a fresh browser too" { expect open_link(each(damaged)).is_visible(message) }
+test "a new tab with a damaged link says so, and has a game against the computer" {
+  set_time_limit(120s)
+  tab = open_link(each(damaged_links()))
+  expect tab.is_visible(message) and tab.is_enabled("Section 1")
+  expect tab.is_visible("Against Galileo: 0 won, 0 lost")
+}
 
 test "a good link deals its game without a word, with or without a rival" {
   (link, number, rival) = each(
@@ -70,11 +90,11 @@ test "whatever the tab is showing, a damaged link changes neither its game nor t
 
   // Game 3 isn't the newest here, so marking it as seen would show.
   tab.store(:local, "record", `{"tallies":{},"recent_games":[3,4]}`)
-  kept = (tab.stored(:tab, "game"), tab.stored(:local, "record"))
+  kept = game_and_record(tab)
   for link in ["/?game=3.", "/?game=4&rival=new", "/?f=e30"] {
     tab.visit(link)
     if showing != :building { tab.click("Skip to the finish") }
     expect tab.is_visible(message) and tab.count(css("dialog")) == 0
-    expect (tab.stored(:tab, "game"), tab.stored(:local, "record")) == kept
+    expect game_and_record(tab) == kept
   }
 }

@@ -93,27 +93,3 @@ test "a link to the same rolls against anyone else asks before it replaces your 
     expect row(bob, "you") == "........"
   }
 }
-
-test "a damaged link says so, asks nothing, and leaves the game and the record alone" {
-  set_time_limit(120s)
-  bob = open_game()
-  play(bob, "321")
-  kept = (bob.stored(:tab, "game"), bob.stored(:local, "record"))
-  whole = challenge("Ann", winning_moves)
-  cut_short: List<Text> = [whole[..whole.size - 1], "/?f=", "/?f"]
-  for link in cut_short
-      + ["112345678", "ddd12345678", "1234567"].map(moves => challenge("Ann", moves)) {
-    bob.visit(link)
-    expect bob.is_visible("This link is damaged") and not bob.is_visible("Keep playing")
-    expect row(bob, "you") == "245....."
-      and (bob.stored(:tab, "game"), bob.stored(:local, "record")) == kept
-  }
-
-  bob.reload()
-  expect not bob.is_visible("This link is damaged")
-}
-
-test "a new tab with a damaged link says so, and has a game against the computer" {
-  bob = open_link(challenge("Ann", "1234567"))
-  expect bob.is_visible("This link is damaged") and bob.is_visible("Against Galileo: 0 won, 0 lost")
-}
