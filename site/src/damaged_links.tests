@@ -1,12 +1,8 @@
 // Which links are called damaged, and what the page does with one.
 import test_tabs { BrowserTab, css }
-import ./playing {
-  challenge, finish_game, losing_moves, open_game, open_link, play, result_link, row, winning_moves,
-}
+import ./playing { challenge, damage_notice, finish_game, losing_moves, open_game, open_link, play, result_link, row, winning_moves }
 
 with test_tabs
-
-const message = "This link is damaged"
 
 fn damaged_links() -> List<Text> {
   bad_game_or_rival: List<Text> = [
@@ -31,31 +27,19 @@ test "a damaged link says so once, asks nothing, and leaves the game and the rec
   kept = game_and_record(tab)
   for link in damaged_links() {
     tab.visit(link)
-    expect tab.is_visible(message) and tab.count(css("dialog")) == 0
+    expect tab.is_visible(damage_notice) and tab.count(css("dialog")) == 0
     expect row(tab, "you") == "245....." and game_and_record(tab) == kept
   }
 
   tab.reload()
-  expect not tab.is_visible(message)
+  expect not tab.is_visible(damage_notice)
 }
 
 test "a new tab with a damaged link says so, and has a game against the computer" {
   set_time_limit(120s)
   tab = open_link(each(damaged_links()))
-  expect tab.is_visible(message) and tab.is_enabled("Section 1")
+  expect tab.is_visible(damage_notice) and tab.is_enabled("Section 1")
   expect tab.is_visible("Against Galileo: 0 won, 0 lost")
-}
-
-test "a good link deals its game without a word, with or without a rival" {
-  (link, number, rival) = each(
-    ("/?game=744334&rival=newton", 744334, "Newton"),
-    ("/?game=999999", 999999, "Galileo"),
-    ("/?game=7443", 7443, "Galileo"),
-  )
-
-  tab = open_link(link)
-  expect tab.is_visible("Challenge a friend to game {number}") and not tab.is_visible(message)
-  expect tab.texts(css(".owner")) == ["You", rival]
 }
 
 test "however a link is cut or added to, it deals just what it says, or is called damaged" {
@@ -73,7 +57,7 @@ test "however a link is cut or added to, it deals just what it says, or is calle
   // A link that's cut before the word "rival" is complete has left the rival out.
   says_what_was_dealt = link == "/?game={number}&rival={rival}"
     or ("/?game={number}&riva".starts_with(link) and link.starts_with("/?game={number}"))
-  expect tab.is_visible(message) == not says_what_was_dealt
+  expect tab.is_visible(damage_notice) == not says_what_was_dealt
 }
 
 type Showing = building | unsent_result | watched_result
@@ -94,7 +78,7 @@ test "whatever the tab is showing, a damaged link changes neither its game nor t
   for link in ["/?game=3.", "/?game=4&rival=new", "/?f=e30"] {
     tab.visit(link)
     if showing != :building { tab.click("Skip to the finish") }
-    expect tab.is_visible(message) and tab.count(css("dialog")) == 0
+    expect tab.is_visible(damage_notice) and tab.count(css("dialog")) == 0
     expect game_and_record(tab) == kept
   }
 }

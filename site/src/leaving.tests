@@ -1,4 +1,5 @@
-// Leaving a race against a friend before its result has been sent.
+// When the page asks before it replaces a game: while it's unfinished, and while its result is
+// unsent.
 import test_tabs { BrowserTab, css, wait }
 import ./playing {
   anns_challenge, challenge, challenge_button, finish_game, losing_moves, open_game, open_link,
@@ -7,10 +8,132 @@ import ./playing {
 
 with test_tabs
 
-const question = "Leave without sending the result?"
+test "a half-built ramp is only left if you say so" {
+  tab = open_game()
+  button = each("New game", "Newton hard")
+  play(tab, "12")
+  tab.click(button)
+  tab.click("Keep playing")
+  expect row(tab, "you") == "54......"
+  tab.click(button)
+  tab.click("Leave it")
+  expect row(tab, "you") == "........"
+}
+
+test "a full ramp that's waiting for the rival's is only left if you say so" {
+  tab = open_game()
+  play(tab, ordered_moves)
+  tab.click("New game")
+  expect tab.is_visible("Leave it")
+  tab.press("escape")
+  wait(2s)
+  expect row(tab, "you") == "54243325" and tab.is_visible("Skip to the finish")
+}
+
+type WayOut = new_game_button | new_game_key | another_rival | link_to_game | link_to_rival
+
+fn try_to_leave(tab: BrowserTab, way: WayOut) {
+  match way {
+    :new_game_button => tab.click("New game")
+    :new_game_key => tab.press("n")
+    :another_rival => tab.click("Newton hard")
+    :link_to_game => tab.visit("/?game=2&rival=galileo")
+    :link_to_rival => tab.visit("/?game=6&rival=newton")
+  }
+}
+
+fn position(tab: BrowserTab) -> List<Text> {
+  tab.texts(css(".hand h2, footer")) + [row(tab, "you"), row(tab, "rival")]
+}
+
+test "from its first move until its race, a game stays as it is unless you agree to leave it" {
+  set_time_limit(120s)
+  way = each(WayOut.all)
+
+  // Galileo needs all ten rolls in this game, so your full ramp waits for two of them.
+  tab = open_link("/?game=6&rival=galileo")
+  for turn in 1..=9 {
+    if turn <= 8 { tab.press("{turn}") } else { wait(1500ms) }
+    before = position(tab)
+    expect before[0].starts_with("Roll {turn + 1} is")
+    try_to_leave(tab, way)
+    tab.press("escape")
+    expect position(tab) == before
+  }
+}
+
+test "a link to the same game against another rival starts it afresh" {
+  tab = open_game()
+  play(tab, "8")
+  tab.visit("/?game=3&rival=galileo")
+  tab.click("Leave it")
+  expect row(tab, "you") == "........" and tab.is_visible("Against Galileo: 0 won, 0 lost")
+}
+
+test "a link to another game replaces this one, if you say so" {
+  tab = open_game()
+  play(tab, "8")
+  tab.visit("/?game=2&rival=newton")
+  expect tab.is_visible("The link is to game 2, against Newton.")
+  tab.click("Leave it")
+  expect row(tab, "you") == "........" and tab.is_visible("Roll 1 is a 1")
+}
+
+test "a link to the same rolls against anyone else asks before it replaces your game" {
+  set_time_limit(120s)
+  bob = open_game()
+  for link in [
+    challenge("Ann", winning_moves),
+    challenge("Ann", losing_moves),
+    "/?game=3&rival=galileo",
+  ] {
+    play(bob, "321")
+    rivals = row(bob, "rival")
+    bob.visit(link)
+    bob.click("Keep playing")
+    expect row(bob, "you") == "245....." and row(bob, "rival") == rivals
+    bob.visit(link)
+    bob.click("Leave it")
+    expect row(bob, "you") == "........"
+  }
+}
+
+test "a result asks before it replaces its own challenge, and isn't seen if you turn it down" {
+  set_time_limit(120s)
+  tab = open_link(challenge("Ann", winning_moves))
+  play(tab, "321")
+  tab.visit(result_link(winning_moves, losing_moves))
+  expect tab.is_visible("The link is to the result of game 3, between Ann and Bob.")
+  tab.click("Keep playing")
+  expect row(tab, "rival") == "524....." and tab.stored(:local, "record") is none
+  tab.visit(result_link(winning_moves, losing_moves))
+  tab.click("Leave it")
+  expect row(tab, "rival") == "52422433" and tab.stored(:local, "record") is not none
+}
+
+test "a link that you turned down doesn't ask again" {
+  tab = open_game()
+  play(tab, "8")
+  tab.visit("/?game=2&rival=newton")
+  tab.click("Keep playing")
+  tab.reload()
+  expect not tab.is_visible("Keep playing") and row(tab, "you") == ".......5"
+}
+
+test "a link doesn't ask before the first move, or once the race has started" {
+  set_time_limit(120s)
+  tab = open_game()
+  play(tab, each("", winning_moves))
+  tab.visit("/?game=2&rival=newton")
+  play(tab, "8")
+  tab.reload()
+  expect row(tab, "you") == ".......1" and tab.is_visible("Against Newton: 0 won, 0 lost")
+}
+
+const unsent_question = "Leave without sending the result?"
 
 fn stay(tab: BrowserTab) {
-  expect tab.is_visible(question) and tab.is_visible("Leave it")
+  expect tab.is_visible(unsent_question) and tab.is_visible("Leave it")
   tab.click("Stay")
   expect row(tab, "you") == "52422433" and row(tab, "rival") == "54243325"
 }
@@ -101,7 +224,7 @@ test "agreeing to leave an unfinished game doesn't give up a race that has start
   wait(3s)
   expect bob.is_visible("Leave this game unfinished?")
   bob.click("Leave it")
-  expect bob.is_visible(question)
+  expect bob.is_visible(unsent_question)
   bob.click("Stay")
   expect row(bob, "you") == "54243325" and row(bob, "rival") == "52422433"
 }

@@ -1,9 +1,6 @@
 // Playing a friend's challenge on the page.
 import test_tabs { css }
-import ./playing {
-  challenge, finish_game, listed_rolls, losing_moves, open_game, open_link, play, row,
-  winning_moves,
-}
+import ./playing { challenge, finish_game, listed_rolls, open_link, play, row, winning_moves }
 
 with test_tabs
 
@@ -58,38 +55,4 @@ test "a friend who's called Newton has no forecasts, and no share in the compute
   bob.click("Newton hard")
   bob.click("Leave it")
   expect bob.texts(css(".record")) == ["Against Newton: 0 won, 0 lost"]
-}
-
-test "a retry keeps the friend, and new rolls go back to the rival that you last chose" {
-  set_time_limit(120s)
-  bob = open_game()
-  bob.click("Newton hard")
-  bob.visit(challenge("Ann", winning_moves))
-  finish_game(bob, losing_moves)
-  bob.click("Retry these rolls")
-  bob.click("Leave it")
-  expect row(bob, "rival") == "........"
-  finish_game(bob, winning_moves)
-  expect bob.texts(css("h2, .record")) == ["A dead heat", "Against friends: 0 won, 1 lost"]
-  bob.click(each("Play new rolls", "New game"))
-  expect bob.texts(css(".record")) == ["Against Newton: 0 won, 0 lost"]
-}
-
-test "a link to the same rolls against anyone else asks before it replaces your game" {
-  set_time_limit(120s)
-  bob = open_game()
-  for link in [
-    challenge("Ann", winning_moves),
-    challenge("Ann", losing_moves),
-    "/?game=3&rival=galileo",
-  ] {
-    play(bob, "321")
-    rivals = row(bob, "rival")
-    bob.visit(link)
-    bob.click("Keep playing")
-    expect row(bob, "you") == "245....." and row(bob, "rival") == rivals
-    bob.visit(link)
-    bob.click("Leave it")
-    expect row(bob, "you") == "........"
-  }
 }

@@ -83,6 +83,7 @@ pub fn listed_rolls(tab: BrowserTab) -> Text {
     .join(", ")
 }
 
+pub const damage_notice = "This link is damaged"
 pub const challenge_button = "Challenge a friend to game 3"
 
 // Presses a button that copies a link, and gives that link's address.

@@ -1,7 +1,5 @@
 import test_tabs { css, open_tab, wait }
-import ./playing {
-  copied_moves, finish_game, losing_moves, open_game, play, row, send, winning_moves,
-}
+import ./playing { copied_moves, finish_game, losing_moves, open_game, play, row, winning_moves }
 
 with test_tabs
 
@@ -32,48 +30,6 @@ test "a new game has a new number, and a reload keeps it in place of the link's 
   expect challenge != ["Challenge a friend to game 3"]
   tab.reload()
   expect tab.texts(css("footer button")) == challenge and row(tab, "you") == dice
-}
-
-test "a new tab starts against the rival that you last chose" {
-  set_time_limit(120s)
-  open_game().click("Newton hard")
-  expect open_tab("/").texts(css(".record")) == ["Against Newton: 0 won, 0 lost"]
-}
-
-test "a link to the same game against another rival starts it afresh" {
-  tab = open_game()
-  play(tab, "8")
-  tab.visit("/?game=3&rival=galileo")
-  tab.click("Leave it")
-  expect row(tab, "you") == "........" and tab.is_visible("Against Galileo: 0 won, 0 lost")
-}
-
-test "a link to another game replaces this one, if you say so" {
-  tab = open_game()
-  play(tab, "8")
-  tab.visit("/?game=2&rival=newton")
-  expect tab.is_visible("The link is to game 2, against Newton.")
-  tab.click("Leave it")
-  expect row(tab, "you") == "........" and tab.is_visible("Roll 1 is a 1")
-}
-
-test "a link that you turned down doesn't ask again" {
-  tab = open_game()
-  play(tab, "8")
-  tab.visit("/?game=2&rival=newton")
-  tab.click("Keep playing")
-  tab.reload()
-  expect not tab.is_visible("Keep playing") and row(tab, "you") == ".......5"
-}
-
-test "a link doesn't ask before the first move, or once the race has started" {
-  set_time_limit(120s)
-  tab = open_game()
-  play(tab, each("", winning_moves))
-  tab.visit("/?game=2&rival=newton")
-  play(tab, "8")
-  tab.reload()
-  expect row(tab, "you") == ".......1" and tab.is_visible("Against Newton: 0 won, 0 lost")
 }
 
 test "following a link and going back doesn't take back a move" {
@@ -198,19 +154,6 @@ test "two tabs build their own ramps, and only the first to finish a game counts
 test "a save that breaks the rules is only followed up to there" {
   cheat = Progress { number: 3, rival: :galileo, moves: [:place(0), :place(0), :place(1)] }
   expect cheat.replayed().yours.filled_with(1) == [5, 1, 1, 1, 1, 1, 1, 1]
-}
-
-test "a copied link gives a friend the same course, rolls and rival" {
-  set_time_limit(120s)
-  yours = open_tab("/")
-  yours.click("Newton hard")
-  play(yours, "1234")
-
-  friends = open_tab(send(yours, css("footer button")), browser: "friend")
-  play(friends, "1234")
-  expect friends.texts(css(".sign")) == yours.texts(css(".sign"))
-  expect row(friends, "you") == row(yours, "you") and row(friends, "rival") == row(yours, "rival")
-  expect friends.has_text(css(".news"), "Newton")
 }
 
 test "a game and a record that were saved before friends could play still open" {

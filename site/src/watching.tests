@@ -1,9 +1,6 @@
 // Sending a result, and watching one.
 import test_tabs { BrowserTab, css, wait }
-import ./playing {
-  challenge, challenge_button, finish_game, losing_moves, open_game, open_link, play, result_link,
-  row, send, winning_moves,
-}
+import ./playing { challenge, challenge_button, finish_game, losing_moves, open_game, open_link, play, result_link, send, winning_moves }
 
 with test_tabs
 
@@ -62,19 +59,6 @@ test "a result that's watched in another tab while you build counts as seen too"
   bob.visit(send(bob, "Send the result"))
   expect bob.texts(css(".seen, .record"))
     == ["Friend had seen these rolls", "Against friends: 0 won, 0 lost"]
-}
-
-test "a result asks before it replaces its own challenge, and isn't seen if you turn it down" {
-  set_time_limit(120s)
-  tab = open_link(challenge("Ann", winning_moves))
-  play(tab, "321")
-  tab.visit(result_link(winning_moves, losing_moves))
-  expect tab.is_visible("The link is to the result of game 3, between Ann and Bob.")
-  tab.click("Keep playing")
-  expect row(tab, "rival") == "524....." and tab.stored(:local, "record") is none
-  tab.visit(result_link(winning_moves, losing_moves))
-  tab.click("Leave it")
-  expect row(tab, "rival") == "52422433" and tab.stored(:local, "record") is not none
 }
 
 test "an odd or wide name arrives as typed through both links, and fits the page" {
