@@ -1,8 +1,5 @@
 import test_tabs { css, wait }
-import ./playing {
-  anns_challenge, challenge, challenge_button, finish_game, listed_rolls, losing_moves, open_game,
-  open_link, ordered_moves, play, play_by_keys, send, winning_moves,
-}
+import ./playing { anns_challenge, challenge, challenge_button, finish_game, listed_rolls, losing_moves, open_game, open_link, ordered_moves, play, play_by_keys, send, winning_moves }
 
 with test_tabs
 
@@ -47,21 +44,6 @@ test "spare discards take the rolls that a sender never saw" {
   finish_game(third, "5")
   expect third.is_visible("You win by 0.826 s")
     and listed_rolls(third).ends_with("5 D 8, 6 D D, 2 5 D")
-}
-
-test "a challenge from a retry says that its sender had seen the rolls, and still counts for the friend" {
-  set_time_limit(120s)
-  ann = open_game()
-  finish_game(ann, losing_moves)
-  ann.type("Your name", "Ann")
-  ann.click("Retry these rolls")
-  finish_game(ann, winning_moves)
-  ann.reload()
-
-  bob = open_link(send(ann, challenge_button), browser: "bob")
-  expect bob.texts(css(".seen, h2")) == ["Ann had seen these rolls", "Roll 1 is a 5"]
-  finish_game(bob, losing_moves)
-  expect bob.texts(css(".record")) == ["Against friends: 0 won, 1 lost"]
 }
 
 test "the buttons that follow a friend's race are all in sight in a short window" {

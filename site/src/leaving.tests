@@ -1,5 +1,4 @@
-// When the page asks before it replaces a game: while it's unfinished, and while its result is
-// unsent.
+// When the page asks before it replaces a game: one that's unfinished, or whose result is unsent.
 import test_tabs { BrowserTab, css, wait }
 import ./playing {
   anns_challenge, challenge, challenge_button, finish_game, losing_moves, open_game, open_link,

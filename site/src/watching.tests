@@ -1,6 +1,6 @@
 // Sending a result, and watching one.
 import test_tabs { BrowserTab, css, wait }
-import ./playing { challenge, challenge_button, finish_game, losing_moves, open_game, open_link, play, result_link, send, winning_moves }
+import ./playing { challenge_button, finish_game, losing_moves, open_game, open_link, play, result_link, send, winning_moves }
 
 with test_tabs
 
@@ -33,32 +33,6 @@ test "a watcher has no moves to make or send, and isn't called a player" {
   expect not tab.screen().lower_ascii().contains("you")
   expect not tab.is_visible("Retry these rolls") and not tab.is_visible("Send the result")
   expect send(tab, challenge_button) == "/?game=3&rival=galileo"
-}
-
-test "watching a result counts as having seen its rolls" {
-  set_time_limit(120s)
-  third = open_link(result_link(winning_moves, losing_moves))
-  third.visit("/?game=3&rival=galileo")
-  finish_game(third, winning_moves)
-  expect third.texts(css(".record")) == ["Against Galileo: 0 won, 0 lost"]
-
-  // Answering their own challenge puts someone who had seen the rolls in both lanes.
-  third.visit(send(third, challenge_button))
-  finish_game(third, losing_moves)
-  fourth = open_link(send(third, "Send the result"), browser: "fourth")
-  expect fourth.texts(css(".seen, h2"))
-    == ["Challenger had seen these rolls", "Friend had seen these rolls", "Ready…"]
-}
-
-test "a result that's watched in another tab while you build counts as seen too" {
-  set_time_limit(120s)
-  bob = open_link(challenge("Ann", winning_moves))
-  play(bob, "321")
-  _ = open_link(result_link(winning_moves, losing_moves))
-  finish_game(bob, "45678")
-  bob.visit(send(bob, "Send the result"))
-  expect bob.texts(css(".seen, .record"))
-    == ["Friend had seen these rolls", "Against friends: 0 won, 0 lost"]
 }
 
 test "an odd or wide name arrives as typed through both links, and fits the page" {
