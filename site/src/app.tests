@@ -2,7 +2,7 @@ import random { Rng }
 import test_tabs { BrowserTab, css, role, wait }
 import ./deal
 import ./physics
-import ./playing { finish_game, open_game, open_link, ordered_moves, play, row, winning_moves }
+import ./playing { open_game, open_link, ordered_moves, play, row, winning_moves }
 import ./ramp { Drops, Section }
 import ./words
 
@@ -168,30 +168,6 @@ test "the keyboard can reach every tooltip, all through a game" {
 
 fn unreachable_tips(tab: BrowserTab) -> Int {
   tab.count(css("[data-tip]:not(button:enabled, [tabindex='0'])"))
-}
-
-test "the page fits a phone, with the sections and the roll on one screen" {
-  tab = open_game()
-  tab.resize(360, 640)
-  discard = tab.bounding_box("Discard it")
-  expect discard.y + discard.height <= 640.0
-  expect not tab.overflows_horizontally(css("html"))
-  finish_game(tab, winning_moves)
-  expect not tab.overflows_horizontally(css("html, .gain, .panel"))
-  tab.click("Retry these rolls")
-  wait(1s)
-  expect tab.bounding_box("Section 1").y >= 0.0
-}
-
-test "on a phone, every section has its number above it" {
-  tab = open_game()
-  tab.resize(360, 640)
-  expect tab.texts(css(".numeral")) == ["1", "2", "3", "4", "5", "6", "7", "8"]
-  for i, numeral in tab.bounding_boxes(css(".numeral")) {
-    slot = tab.bounding_box("Section {i + 1}")
-    expect slot.x < numeral.x + numeral.width / 2.0 < slot.x + slot.width
-    expect not tab.bounding_boxes(css(".slot, .speed")).any(box => box.overlaps(numeral))
-  }
 }
 
 test "nothing that someone might do makes the page panic" {

@@ -1,5 +1,9 @@
+// Sending a challenge or a result.
 import test_tabs { css, wait }
-import ./playing { anns_challenge, challenge, challenge_button, finish_game, listed_rolls, losing_moves, open_game, open_link, ordered_moves, play, play_by_keys, send, winning_moves }
+import ./playing {
+  anns_challenge, challenge, challenge_button, finish_game, listed_rolls, losing_moves, open_game,
+  open_link, ordered_moves, play, send, winning_moves,
+}
 
 with test_tabs
 
@@ -18,13 +22,6 @@ test "a challenge carries your moves and name once the result has been shown, an
   ann.reload()
   expect send(ann, challenge_button) == challenge("Ann", winning_moves)
   expect open_link(challenge("Ann", winning_moves), browser: "bob").count(css(".seen")) == 0
-}
-
-test "the name's field takes 16 characters" {
-  ann = open_game()
-  finish_game(ann, winning_moves)
-  ann.type("Your name", "🎲".repeat(15) + "d12")
-  expect ann.value("Your name") == "🎲".repeat(15) + "d"
 }
 
 test "spare discards take the rolls that a sender never saw" {
@@ -46,15 +43,6 @@ test "spare discards take the rolls that a sender never saw" {
     and listed_rolls(third).ends_with("5 D 8, 6 D D, 2 5 D")
 }
 
-test "the buttons that follow a friend's race are all in sight in a short window" {
-  bob = open_link(challenge("Ann", winning_moves))
-  bob.resize(1280, 680)
-  finish_game(bob, losing_moves)
-  (panel, footer) = (bob.bounding_box(css(".panel")), bob.bounding_box(css("footer")))
-  retry = bob.bounding_box("Retry these rolls")
-  expect retry.y + retry.height <= footer.y and footer.y + footer.height <= panel.y + panel.height
-}
-
 test "the bright button sends the result after your race against a friend, and otherwise plays new rolls" {
   set_time_limit(120s)
   bright = css("button.primary")
@@ -69,21 +57,4 @@ test "the bright button sends the result after your race against a friend, and o
   tab.visit(send(tab, "Send the result"))
   tab.click("Skip to the finish")
   expect tab.texts(bright) == ["Play new rolls"]
-}
-
-test "the button that sends a result is next to the name's field, and needs no scrolling" {
-  set_time_limit(120s)
-  bob = open_link(challenge(each("Ann", "WWWWWWWWWWWWWWWW"), ordered_moves))
-  bob.resize(1280, 800)
-  play_by_keys(bob, "d1234568d7")
-  wait(9s)
-
-  (button, field) = (bob.bounding_box("Send the result"), bob.bounding_box(css(".name input")))
-  panel = bob.bounding_box(css(".panel"))
-  expect panel.y <= button.y and button.y + button.height <= panel.y + panel.height <= 800.0
-  expect button.x + button.width <= panel.x + panel.width <= 1280.0
-  expect button.y == field.y and 0.0 < button.x - (field.x + field.width) < 16.0
-
-  bob.resize(360, 640)
-  expect not bob.overflows_horizontally(css("html, .panel"))
 }

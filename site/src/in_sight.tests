@@ -2,7 +2,10 @@
 import test_tabs { BoundingBox, BrowserTab, css, open_blank_tab, wait }
 import ./friend { Friend, any_plan }
 import ./links { Link }
-import ./playing { anns_challenge, play, play_by_keys, send, winning_moves }
+import ./playing {
+  anns_challenge, challenge, finish_game, losing_moves, open_game, open_link, ordered_moves, play,
+  play_by_keys, send, winning_moves,
+}
 
 with test_tabs
 
@@ -118,4 +121,54 @@ test "the help opens with its title and its button in sight, and scrolls to its 
   last = tab.bounding_box(css("dialog p.muted"))
   expect frame.y <= last.y and last.y + last.height <= tab.bounding_box("Got it").y
   expect screen.holds(tab.bounding_box("Got it"))
+}
+
+test "the page fits a phone, with the sections and the roll on one screen" {
+  tab = open_game()
+  tab.resize(360, 640)
+  discard = tab.bounding_box("Discard it")
+  expect discard.y + discard.height <= 640.0
+  expect not tab.overflows_horizontally(css("html"))
+  finish_game(tab, winning_moves)
+  expect not tab.overflows_horizontally(css("html, .gain, .panel"))
+  tab.click("Retry these rolls")
+  wait(1s)
+  expect tab.bounding_box("Section 1").y >= 0.0
+}
+
+test "on a phone, every section has its number above it" {
+  tab = open_game()
+  tab.resize(360, 640)
+  expect tab.texts(css(".numeral")) == ["1", "2", "3", "4", "5", "6", "7", "8"]
+  for i, numeral in tab.bounding_boxes(css(".numeral")) {
+    slot = tab.bounding_box("Section {i + 1}")
+    expect slot.x < numeral.x + numeral.width / 2.0 < slot.x + slot.width
+    expect not tab.bounding_boxes(css(".slot, .speed")).any(box => box.overlaps(numeral))
+  }
+}
+
+test "the buttons that follow a friend's race are all in sight in a short window" {
+  bob = open_link(challenge("Ann", winning_moves))
+  bob.resize(1280, 680)
+  finish_game(bob, losing_moves)
+  (panel, footer) = (bob.bounding_box(css(".panel")), bob.bounding_box(css("footer")))
+  retry = bob.bounding_box("Retry these rolls")
+  expect retry.y + retry.height <= footer.y and footer.y + footer.height <= panel.y + panel.height
+}
+
+test "the button that sends a result is next to the name's field, and needs no scrolling" {
+  set_time_limit(120s)
+  bob = open_link(challenge(each("Ann", "WWWWWWWWWWWWWWWW"), ordered_moves))
+  bob.resize(1280, 800)
+  play_by_keys(bob, "d1234568d7")
+  wait(9s)
+
+  (button, field) = (bob.bounding_box("Send the result"), bob.bounding_box(css(".name input")))
+  panel = bob.bounding_box(css(".panel"))
+  expect panel.y <= button.y and button.y + button.height <= panel.y + panel.height <= 800.0
+  expect button.x + button.width <= panel.x + panel.width <= 1280.0
+  expect button.y == field.y and 0.0 < button.x - (field.x + field.width) < 16.0
+
+  bob.resize(360, 640)
+  expect not bob.overflows_horizontally(css("html, .panel"))
 }

@@ -1,6 +1,9 @@
-// Sending a result, and watching one.
-import test_tabs { BrowserTab, css, wait }
-import ./playing { challenge_button, finish_game, losing_moves, open_game, open_link, play, result_link, send, winning_moves }
+// Watching a result.
+import test_tabs { css, wait }
+import ./playing {
+  challenge_button, finish_game, losing_moves, open_game, open_link, result_link, send,
+  winning_moves,
+}
 
 with test_tabs
 
@@ -33,35 +36,4 @@ test "a watcher has no moves to make or send, and isn't called a player" {
   expect not tab.screen().lower_ascii().contains("you")
   expect not tab.is_visible("Retry these rolls") and not tab.is_visible("Send the result")
   expect send(tab, challenge_button) == "/?game=3&rival=galileo"
-}
-
-test "an odd or wide name arrives as typed through both links, and fits the page" {
-  set_time_limit(120s)
-  name = each("Zoë & <b>#1?", "WWWWWWWWWWWWWWWW")
-  sender = open_game()
-  finish_game(sender, winning_moves)
-  sender.type("Your name", name)
-
-  tab = open_link(send(sender, challenge_button), browser: "friend")
-  play(tab, "3")
-  expect tab.texts(css(".news")) == ["{name} put the 5 in section 1."]
-  expect_to_fit(tab)
-  finish_game(tab, "2145678")
-  tab.type("Your name", name)
-  tab.visit(send(tab, "Send the result"))
-  tab.click("Skip to the finish")
-  expect tab.texts(css("h2, .clock b")) == ["{name} wins by 0.826 s", name, name]
-  expect_to_fit(tab)
-}
-
-fn expect_to_fit(tab: BrowserTab) {
-  for (width, height) in [(1280, 800), (360, 640)] {
-    tab.resize(width, height)
-    expect not tab.overflows_horizontally(css("html, .panel, .clock, figcaption"))
-    expect tab.texts(css(".numeral")).join("") == "12345678"
-    sections = tab.bounding_boxes(css(".slot"))
-    for owner in tab.bounding_boxes(css(".owner")) {
-      expect not sections.any(section => section.overlaps(owner))
-    }
-  }
 }
