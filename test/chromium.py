@@ -3,6 +3,14 @@
 import base64, contextlib, functools, http.server, itertools, json, os, shutil, subprocess, tempfile
 import threading, time
 
+ANNS_MOVES, WINNING_MOVES = "12345678", "1326784dd5"
+
+
+def address_of(link, separators=None):
+    """Writes a challenge or a result by hand, from the form in README.md."""
+    text = json.dumps(link, separators=separators)
+    return "/?f=" + base64.urlsafe_b64encode(text.encode()).decode().rstrip("=")
+
 
 class Tab:
     """Speaks the DevTools protocol, whose messages are JSON and end in a zero byte."""
@@ -53,10 +61,8 @@ class Tab:
         self.expect_heading("Roll 1 is a 5")
 
     def open_challenge(self):
-        link = {"game": 3, "challenger": {"name": "Ann", "moves": "12345678"}}
-        code = base64.urlsafe_b64encode(json.dumps(link).encode()).decode().rstrip("=")
         self.evaluate("sessionStorage.clear()")
-        self.visit(f"/?f={code}")
+        self.visit(address_of({"game": 3, "challenger": {"name": "Ann", "moves": ANNS_MOVES}}))
 
     def press(self, keys):
         for key in keys:
@@ -121,6 +127,28 @@ def a_page_that_back_revives_has_the_moves_made_since(tab):
     tab.expect_heading("Roll 3 is a 2")
 
 
+def a_link_that_cannot_be_copied_stays_on_the_page_and_counts_as_sent(tab):
+    tab.open_challenge()
+    tab.call("Browser.setPermission", permission={"name": "clipboard-write"}, setting="denied")
+    tab.press(WINNING_MOVES)
+    skip_to_the_finish(tab)
+    tab.click(".name input")
+    tab.call("Input.insertText", text="Bob")
+    tab.click(".answer button")
+
+    ann = {"name": "Ann", "moves": ANNS_MOVES + "DD", "seen": False}
+    bob = {"name": "Bob", "moves": WINNING_MOVES.upper(), "seen": False}
+    link = tab.origin + address_of({"game": 3, "challenger": ann, "answer": bob}, (",", ":"))
+    is_shown = f"document.body.innerText.split('\\n').includes('Send them this link: {link}')"
+    tab.expect(is_shown, True)
+    time.sleep(20)
+    assert tab.evaluate(is_shown), "the link has gone"
+
+    tab.evaluate("document.querySelector('.afterward > button:last-child').click()")
+    tab.expect("document.querySelector('.hand h2').textContent.startsWith('Roll 1 is')", True)
+    assert not tab.evaluate("!!document.querySelector('dialog[open]')")
+
+
 CANVASES = "[...document.querySelectorAll('canvas')]"
 
 # A number for each canvas's pixels, which is 0 if it's blank. Reading a copy leaves it on the GPU.
@@ -151,7 +179,7 @@ def skip_to_the_finish(tab):
 
 def the_pictures_come_back_after_the_graphics_restart(tab, is_raced):
     tab.open_challenge()
-    tab.press("1326784dd5" if is_raced else "132")
+    tab.press(WINNING_MOVES if is_raced else WINNING_MOVES[:3])
     if is_raced:
         skip_to_the_finish(tab)
     else:
@@ -180,9 +208,9 @@ def wipe_each_canvas_and_see_it_repainted(tab):
 def every_canvas_comes_back_however_often_it_is_wiped(tab):
     tab.open_challenge()
     wipe_each_canvas_and_see_it_repainted(tab)
-    tab.press("132")
+    tab.press(WINNING_MOVES[:3])
     wipe_each_canvas_and_see_it_repainted(tab)
-    tab.press("6784dd5")
+    tab.press(WINNING_MOVES[3:])
     skip_to_the_finish(tab)
     wipe_each_canvas_and_see_it_repainted(tab)
 
@@ -231,6 +259,10 @@ def main():
         a_double_click_plays_one_roll_wherever_its_halves_land(tab)
         a_page_that_back_revives_has_the_moves_made_since(tab)
         every_canvas_comes_back_however_often_it_is_wiped(tab)
+
+    # A race only counts in a browser that hasn't seen its rolls.
+    with new_browser(origin) as tab:
+        a_link_that_cannot_be_copied_stays_on_the_page_and_counts_as_sent(tab)
 
     # Chromium gives up on a GPU that keeps crashing, so each of these has its own.
     for is_raced in [True, False]:

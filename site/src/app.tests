@@ -54,6 +54,13 @@ test "the race still starts if the rival needs both of the last two rolls" {
   expect tab.is_visible("Skip to the finish") and row(tab, "you") == "56612115"
 }
 
+// Game 21 rolls 1, 5, 5, 2, 5, 1, 6, 3, 6 and 2, and Galileo fills its ramp on roll 8.
+test "a rival whose ramp is full has no choice but to discard" {
+  tab = open_link("/?game=21&rival=galileo")
+  play(tab, "dd1234567")
+  expect tab.is_visible("Galileo had no choice, and discarded the 6.")
+}
+
 test "the outlook follows the section that you point at, and then your moves" {
   tab = open_game()
   expect tab.texts(css(".outlook b")) == ["4.774 s", "on course", "needs low rolls"]

@@ -13,7 +13,9 @@ fn damaged_links() -> List<Text> {
   whole = challenge("Ann", winning_moves)
   cut_short: List<Text> = [whole[..whole.size - 1], "/?f=", "/?f"]
   bad_moves = ["112345678", "ddd12345678", "1234567"].map(moves => challenge("Ann", moves))
-  bad_game_or_rival + cut_short + bad_moves
+
+  // A good game beside a bad code doesn't mend the link.
+  bad_game_or_rival + cut_short + bad_moves + ["/?f=e30&game=7"]
 }
 
 fn game_and_record(tab: BrowserTab) -> (Text?, Text?) {

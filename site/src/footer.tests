@@ -1,5 +1,5 @@
 // Sending a challenge or a result.
-import test_tabs { css, wait }
+import test_tabs { BrowserTab, css, wait }
 import ./playing {
   anns_challenge, challenge, challenge_button, finish_game, listed_rolls, losing_moves, open_game,
   open_link, ordered_moves, play, send, winning_moves,
@@ -57,4 +57,25 @@ test "the bright button sends the result after your race against a friend, and o
   tab.visit(send(tab, "Send the result"))
   tab.click("Skip to the finish")
   expect tab.texts(bright) == ["Play new rolls"]
+}
+
+// A notice covers the footer's buttons, and stays for as long as the pointer is on it.
+fn let_notice_fade(tab: BrowserTab) {
+  tab.hover(css("h1"))
+  wait(6s)
+}
+
+test "each link that's copied says what it's for" {
+  set_time_limit(120s)
+  bob = open_link(anns_challenge())
+  expect send(bob, challenge_button) == "/?game=3&rival=galileo"
+  expect bob.is_visible("Link copied. It deals the same course and rolls.")
+
+  let_notice_fade(bob)
+  finish_game(bob, winning_moves)
+  bob.click(challenge_button)
+  expect bob.is_visible("Link copied. Whoever opens it races your ramp.")
+  let_notice_fade(bob)
+  bob.click("Send the result")
+  expect bob.is_visible("Link copied. It plays this race for anyone.")
 }

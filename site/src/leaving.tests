@@ -1,9 +1,6 @@
 // When the page asks before it replaces a game: one that's unfinished, or whose result is unsent.
 import test_tabs { BrowserTab, css, wait }
-import ./playing {
-  anns_challenge, challenge, challenge_button, finish_game, losing_moves, open_game, open_link,
-  ordered_moves, play, result_link, row, send, watch, winning_moves,
-}
+import ./playing { anns_challenge, challenge, challenge_button, finish_game, losing_moves, open_game, open_link, ordered_moves, play, result_link, row, send, watch, winning_moves }
 
 with test_tabs
 
@@ -59,6 +56,18 @@ test "from its first move until its race, a game stays as it is unless you agree
     tab.press("escape")
     expect position(tab) == before
   }
+}
+
+test "choosing the rival or the game that you're playing asks nothing, but another game does" {
+  tab = open_game()
+  play(tab, "321")
+  tab.click("Bernoulli fair")
+  expect tab.count(css("dialog")) == 0 and row(tab, "you") == "245....."
+  tab.visit("/?game=3")
+  expect tab.count(css("dialog")) == 0 and row(tab, "you") == "245....."
+  tab.visit("/?game=7")
+  expect tab.is_visible("Leave this game unfinished?")
+  expect tab.is_visible("The link is to game 7, against Bernoulli.")
 }
 
 test "a link to the same game against another rival starts it afresh" {
@@ -193,6 +202,22 @@ test "a result stays sent through a reload, but the next one has to be sent too"
   play(bob, winning_moves)
   bob.click("New game")
   stay(bob)
+}
+
+test "a result that was saved without `is_sent` is taken to be unsent" {
+  set_time_limit(120s)
+  bob = open_link(anns_challenge())
+  finish_game(bob, winning_moves)
+  bob.click("Send the result")
+  save = bob.stored(:tab, "game") else panic("the game is saved")
+  bob.store(:tab, "game", save.replace(`,"is_sent":true`, ""), is_heard: false)
+  bob.reload()
+  bob.click("New game")
+  stay(bob)
+
+  bob.click("Send the result")
+  bob.click("New game")
+  expect bob.count(css("dialog")) == 0 and row(bob, "you") == "........"
 }
 
 test "an unsent result goes if you say so, and its retry doesn't ask" {

@@ -1,8 +1,8 @@
 // Which game opens, in a new tab, by a button or by a link.
 import test_tabs { css, open_tab }
 import ./playing {
-  challenge, damage_notice, finish_game, losing_moves, open_game, open_link, play, row, send,
-  winning_moves,
+  anns_challenge, challenge, challenge_button, damage_notice, finish_game, losing_moves, open_game,
+  open_link, play, row, send, winning_moves,
 }
 
 with test_tabs
@@ -58,4 +58,15 @@ test "a copied link gives a friend the same course, rolls and rival" {
   expect friends.texts(css(".sign")) == yours.texts(css(".sign"))
   expect row(friends, "you") == row(yours, "you") and row(friends, "rival") == row(yours, "rival")
   expect friends.has_text(css(".news"), "Newton")
+}
+
+test "a challenge opens whatever else has been added to its address" {
+  tab = open_link(anns_challenge() + each("&game=7&rival=newton", "&utm_source=chat"))
+  expect tab.is_visible(challenge_button) and tab.texts(css(".owner")) == ["You", "Ann"]
+  expect not tab.is_visible(damage_notice)
+}
+
+test "an address with a rival but no game isn't a link" {
+  tab = open_link("/?rival=newton")
+  expect tab.texts(css(".owner")) == ["You", "Galileo"] and not tab.is_visible(damage_notice)
 }

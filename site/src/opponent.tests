@@ -1,6 +1,8 @@
 // Playing a friend's challenge on the page.
 import test_tabs { css }
-import ./playing { challenge, finish_game, listed_rolls, open_link, play, row, winning_moves }
+import ./playing {
+  anns_challenge, challenge, finish_game, listed_rolls, open_link, play, row, winning_moves,
+}
 
 with test_tabs
 
@@ -55,4 +57,12 @@ test "a friend who's called Newton has no forecasts, and no share in the compute
   bob.click("Newton hard")
   bob.click("Leave it")
   expect bob.texts(css(".record")) == ["Against Newton: 0 won, 0 lost"]
+}
+
+test "a friend's time isn't shown before the race" {
+  bob = open_link(anns_challenge())
+  play(bob, winning_moves[..9])
+  expect bob.is_visible("Roll 10 is a 2") and not bob.screen().contains("4.653")
+  finish_game(bob, winning_moves[9..])
+  expect bob.screen().contains("4.653")
 }

@@ -57,5 +57,5 @@ test "after a loss, the fastest ramp is shown, and a retry can build it" {
   expect tab.has_text(css(".hindsight"), "you could have run 4.284 s")
   tab.click("Retry these rolls")
   finish_game(tab, winning_moves)
-  expect tab.has_text(css(".hindsight"), "Perfect!")
+  expect tab.is_visible("Perfect! These ten rolls make no faster ramp than yours.")
 }
