@@ -1,6 +1,9 @@
 // Which links are called damaged, and what the page does with one.
 import test_tabs { BrowserTab, css }
-import ./playing { challenge, damage_notice, finish_game, losing_moves, open_game, open_link, play, result_link, row, winning_moves }
+import ./playing {
+  challenge, damage_notice, finish_game, losing_moves, open_game, open_link, play, result_link, row,
+  winning_moves,
+}
 
 with test_tabs
 

@@ -1,6 +1,9 @@
 // When the page asks before it replaces a game: one that's unfinished, or whose result is unsent.
 import test_tabs { BrowserTab, css, wait }
-import ./playing { anns_challenge, challenge, challenge_button, finish_game, losing_moves, open_game, open_link, ordered_moves, play, result_link, row, send, watch, winning_moves }
+import ./playing {
+  anns_challenge, challenge, challenge_button, finish_game, losing_moves, open_game, open_link,
+  ordered_moves, play, result_link, row, send, watch, winning_moves,
+}
 
 with test_tabs
 

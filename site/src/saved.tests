@@ -50,11 +50,6 @@ test "a game from a link that names no rival outlasts another tab's choice of on
   expect row(tab, "you") == "......45" and tab.is_visible("Against Galileo: 0 won, 0 lost")
 }
 
-test "a save that breaks the rules is only followed up to there" {
-  cheat = Progress { number: 3, rival: :galileo, moves: [:place(0), :place(0), :place(1)] }
-  expect cheat.replayed().yours.filled_with(1) == [5, 1, 1, 1, 1, 1, 1, 1]
-}
-
 test "a game and a record that were saved before friends could play still open" {
   tab = open_game()
   tab.store(:tab, "game", `{"number":3,"rival":"newton","moves":[{"place":7},"discard"]}`)

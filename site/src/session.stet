@@ -3,10 +3,11 @@ import router
 import ./deal
 import ./hindsight
 import ./playback
+import ./progress { Progress }
 import ./ramp { Drops, Move, Section }
 import ./record { Tally }
 import ./rival { Rival }
-import ./saved { Progress }
+import ./saved
 
 pub type Cursor = pointer | focus
 data Aim { cursor: Cursor, section: Section }

@@ -5,8 +5,9 @@ import widgets/toasts
 import widgets/tooltips
 import ./bells
 import ./help { Help }
+import ./progress { Progress }
 import ./rival { Rival }
-import ./saved { Progress }
+import ./saved
 import ./session
 
 pub view TopBar() {
