@@ -52,17 +52,17 @@ view NameField() {
 fn send_challenge() {
   if session.knows_own_result {
     link = Link { number: session.number, challenger: you_as_friend(links.unnamed_challenger) }
-    await copy_link("{links.parameter}={link.code()}", "Whoever opens it races your ramp.")
+    await copy_link(link.address(), "Whoever opens it races your ramp.")
   } else {
-    query = "game={session.number}&rival={session.computer_rival.name}"
-    await copy_link(query, "It deals the same course and rolls.")
+    address = links.deal_address(session.number, session.computer_rival)
+    await copy_link(address, "It deals the same course and rolls.")
   }
 }
 
 fn send_result(challenger: Friend) {
   session.note_sent()
   link = Link { number: session.number, challenger, answer: you_as_friend(links.unnamed_answerer) }
-  await copy_link("{links.parameter}={link.code()}", "It plays this race for anyone.")
+  await copy_link(link.address(), "It plays this race for anyone.")
 }
 
 fn you_as_friend(if_unnamed: Str) -> Friend {
@@ -73,8 +73,8 @@ fn you_as_friend(if_unnamed: Str) -> Friend {
   }
 }
 
-fn copy_link(query: Text, purpose: Text) {
-  link = "{window.origin}/?{query}"
+fn copy_link(address: Text, purpose: Text) {
+  link = "{window.origin}{address}"
   if await Clipboard.write(link) {
     toasts.show("Link copied. {purpose}", kind: :success)
   } else {

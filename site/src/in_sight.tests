@@ -72,8 +72,8 @@ fn Sitting.address(self, seed: Int) -> Text {
   (first, second) = (wordy_player(seed), wordy_player(seed + 1))
   match self {
     :computer => "/?game=3&rival=bernoulli"
-    :friend => "/?f={Link { number: 3, challenger: first }.code()}"
-    :watcher => "/?f={Link { number: 3, challenger: first, answer: second }.code()}"
+    :friend => Link { number: 3, challenger: first }.address()
+    :watcher => Link { number: 3, challenger: first, answer: second }.address()
   }
 }
 

@@ -1,16 +1,23 @@
-// What a challenge or a result carries, and its code in a link. README.md gives the form.
+// Writing and reading the page's links, whose forms README.md gives. One kind only deals a game,
+// and the other has a code that carries a challenge or a result.
 import codec
 import json { Json }
 import ./deal { GameNumber }
 import ./friend { Friend, Plan }
 import ./names
 import ./ramp { Move }
+import ./rival { Rival }
 
 // A result is a challenge that has been answered.
 pub data Link { number: GameNumber, challenger: Friend, answer: Friend? = none }
 
+// What an address turns out to hold.
+pub type Reading = no_link | damaged | deal(number: GameNumber, rival: Rival?) | friends(Link)
+
 // The code's name in the address is one letter, so a link can't be cut short in the middle of it.
-pub const parameter = "f"
+const code_parameter = "f"
+const game_parameter = "game"
+const rival_parameter = "rival"
 
 pub const unnamed_challenger = "Challenger"
 pub const unnamed_answerer = "Friend"
@@ -23,7 +30,23 @@ data WrittenLink is Json {
   answer: WrittenFriend? = none,
 }
 
-pub fn Link.code(self) -> Text {
+pub fn deal_address(number: GameNumber, rival: Rival) -> Text {
+  "/?{game_parameter}={number}&{rival_parameter}={rival.name}"
+}
+
+pub fn Link.address(self) -> Text { "/?{code_parameter}={@code()}" }
+
+// `query` looks up one of the address's parameters. If there's a code, the others are ignored.
+pub fn read_address(query: fn(Str) -> Text?) -> Reading {
+  if query(code_parameter) is some(code) { return :friends(read_code(code) else return :damaged) }
+
+  digits = query(game_parameter) else return :no_link
+  number = GameNumber.of(digits.to_int() else return :damaged) else return :damaged
+  name = query(rival_parameter) else return :deal(number, none)
+  :deal(number, Rival.from_name(name) else return :damaged)
+}
+
+fn Link.code(self) -> Text {
   written = WrittenLink {
     game: @number,
     challenger: write_friend(@challenger),
@@ -34,7 +57,7 @@ pub fn Link.code(self) -> Text {
 }
 
 // This is none if the code is damaged. One that's cut short has lost its JSON's closing brace.
-pub fn read_code(code: Str) -> Link? {
+fn read_code(code: Str) -> Link? {
   bytes = try codec.from_base64_exact(code, codec.base64_url_safe)
   written = try json.try_decode<WrittenLink>(try bytes.utf8())
   challenger = try read_friend(written.challenger, unnamed_challenger)

@@ -44,15 +44,16 @@ pub fn opening_game() -> Progress {
   @game_slot.value?.with_tidy_names() else linked_game() else random_game(@rival_slot.value)
 }
 
-pub fn has_damaged_link() -> Bool {
-  has_link = router.query(links.parameter) is not none or router.query("game") is not none
-  has_link and linked_game() is none
-}
+fn link_in_address() -> links.Reading { links.read_address(name => router.query(name)) }
+
+pub fn has_damaged_link() -> Bool { link_in_address() is :damaged }
 
 pub fn linked_game() -> Progress? {
-  if router.query(links.parameter) is some(code) {
-    link = try links.read_code(code)
-    return Progress {
+  match link_in_address() {
+    :no_link | :damaged => none
+    :deal(number, rival) =>
+      Progress { number, rival: rival else @game_slot.value?.rival else @rival_slot.value }
+    :friends(link) => Progress {
       number: link.number,
       rival: @rival_slot.value,
       moves: if link.answer is some(player) { player.plan } else { [] },
@@ -60,12 +61,4 @@ pub fn linked_game() -> Progress? {
       answer: link.answer,
     }
   }
-
-  digits = try router.query("game")
-  number = try GameNumber.of(try digits.to_int())
-  if router.query("rival") is some(name) {
-    return Progress { number, rival: try Rival.from_name(name) }
-  }
-
-  Progress { number, rival: @game_slot.value?.rival else @rival_slot.value }
 }
