@@ -18,17 +18,13 @@ pub view Footer() {
       "Against {rivals}: {tally.won} won, {tally.lost} lost"
       if tally.tied > 0 { ", {tally.tied} tied" }
     </span>
-    if session.knows_own_result {
-      if session.current.rival is :friend(challenger) {
-        <div id="answer" class="answer">
-          <NameField/>
-          <button class="primary" on.click={await send_result(challenger)}>
-            "Send the result"
-          </button>
-        </div>
-      } else {
+    if session.challenger_to_answer is some(challenger) {
+      <div id="answer" class="answer">
         <NameField/>
-      }
+        <button class="primary" on.click={await send_result(challenger)}>"Send the result"</button>
+      </div>
+    } else if session.knows_own_result {
+      <NameField/>
     }
     <button class="link" on.click={await send_challenge()}>
       "Challenge a friend to game {session.number}"
@@ -69,7 +65,7 @@ fn you_as_friend(if_unnamed: Str) -> Friend {
   Friend {
     name: names.tidied(@typed_name.value, if_unnamed),
     plan: session.current.your_plan() else panic("a ramp that has raced is full"),
-    had_seen_rolls: session.had_seen_rolls,
+    had_seen_rolls: session.progress.had_seen_rolls,
   }
 }
 

@@ -36,6 +36,7 @@ pub fn finish() {
   @clock_ms = @end_ms
   @is_playing = false
   @has_result = true
+  session.note_result_shown()
 }
 
 pub fn watch_again() {

@@ -13,13 +13,16 @@ import ./rival { Rival }
 // A game is saved as your moves, and is restored by playing them, so no save can break a rule.
 pub data Progress {
   number: GameNumber,
-  rival: Rival,
+
+  // Who you play if there's no challenger, and who a link that names no rival is played against.
+  computer: Rival,
   moves: List<Move> = [],
 
-  // Your record from before this game, while its race is counted but its result hasn't been seen.
+  // A race is counted as it starts, so until its result is shown, the page shows this earlier
+  // tally.
   held_tally: Tally? = none,
 
-  // The friend who plays in the rival's place.
+  // The friend who plays in the computer's place.
   challenger: Friend? = none,
 
   // In a result that you're only watching, the player whose moves these are.
@@ -32,15 +35,18 @@ pub data Progress {
   is_sent: Bool = false,
 }
 
-pub Progress is Json
+pub Progress is Json { computer as "rival" }
 
-pub fn Progress.opponent(self) -> Opponent {
-  if @challenger is some(sender) { :friend(sender) } else { :computer(@rival) }
+pub fn Progress.rival(self) -> Opponent {
+  if @challenger is some(sender) { :friend(sender) } else { :computer(@computer) }
 }
 
 pub fn Progress.is_same_game(self, other: Progress) -> Bool {
-  @number == other.number and @opponent() == other.opponent() and @answer == other.answer
+  @number == other.number and @rival() == other.rival() and @answer == other.answer
 }
+
+// Whether your race has started, but its result is still to be shown.
+pub fn Progress.is_holding_result(self) -> Bool { @held_tally is not none }
 
 pub fn Progress.replayed(self) -> Game {
   // A save may have been edited by hand.
@@ -52,7 +58,7 @@ pub fn Progress.replayed(self) -> Game {
   claim if @challenger is some(sender) {
     result.rival == :friend(sender)
   } else {
-    result.rival == :computer(@rival)
+    result.rival == :computer(@computer)
   }
 
   claim result.turns.size <= @moves.size
@@ -67,7 +73,7 @@ pub fn Progress.replayed(self) -> Game {
   // A result has a whole plan, which leaves the watcher no move to make.
   claim if @answer is some(player) and @moves == player.plan { result.is_built() }
 
-  var restored = Game(deal.course(@number), deal.rolls(@number), @opponent())
+  var restored = Game(deal.course(@number), deal.rolls(@number), @rival())
   for turn, move in @moves {
     invariant restored.turns.size == turn
 

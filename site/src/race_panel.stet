@@ -80,9 +80,6 @@ view Hindsight(your_ms: Int) {
 }
 
 view Afterward() {
-  // After your own race against a friend, the bright button is the footer's "Send the result".
-  has_result_to_send = session.knows_own_result and session.current.rival is :friend(_)
-
   <div class="afterward">
     <div class="replay">
       <button class="small" on.click={playback.watch_again()}>"Watch again"</button>
@@ -98,8 +95,9 @@ view Afterward() {
     if session.watched is none {
       <button on.click={top_bar.ask_to_retry()}>"Retry these rolls"</button>
     }
+    // If the footer has "Send the result", that's the bright button.
     <button
-      class.primary={not has_result_to_send}
+      class.primary={session.challenger_to_answer is none}
       on.click={top_bar.ask_for_new_game(session.computer_rival)}
     >
       "Play new rolls"

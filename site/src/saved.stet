@@ -36,7 +36,7 @@ pub fn add_result(number: GameNumber, rival: Opponent, outcome: Outcome) {
 pub fn note_seen(number: GameNumber) { @record_slot.change(it => it.note_seen(number)) }
 
 pub fn random_game(opponent: Rival) -> Progress {
-  Progress { number: 1 + Random.below(deal.last_game_number), rival: opponent }
+  Progress { number: 1 + Random.below(deal.last_game_number), computer: opponent }
 }
 
 // This tab's game carries on. If the address names another, the top bar sees to leaving this one.
@@ -51,11 +51,13 @@ pub fn has_damaged_link() -> Bool { link_in_address() is :damaged }
 pub fn linked_game() -> Progress? {
   match link_in_address() {
     :no_link | :damaged => none
-    :deal(number, rival) =>
-      Progress { number, rival: rival else @game_slot.value?.rival else @rival_slot.value }
+    :deal(number, rival) => Progress {
+      number,
+      computer: rival else @game_slot.value?.computer else @rival_slot.value,
+    }
     :friends(link) => Progress {
       number: link.number,
-      rival: @rival_slot.value,
+      computer: @rival_slot.value,
       moves: if link.answer is some(player) { player.plan } else { [] },
       challenger: link.challenger,
       answer: link.answer,

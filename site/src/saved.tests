@@ -1,5 +1,5 @@
 import test_tabs { css, open_tab }
-import ./playing { open_game, play, row }
+import ./playing { open_game, play, row, winning_moves }
 
 with test_tabs
 
@@ -61,4 +61,15 @@ test "a game and a record that were saved before friends could play still open" 
   tab.visit("/")
   expect row(tab, "you") == ".......5" and tab.is_visible("Roll 3 is a 2")
   expect tab.is_visible("Against Newton: 2 won, 1 lost")
+}
+
+test "a save keeps its form, and holds the tally back just until the result is shown" {
+  tab = open_game()
+  play(tab, winning_moves)
+  start = `{"number":3,"rival":"bernoulli","moves":[{"place":0},{"place":2},{"place":1},`
+    + `{"place":5},{"place":6},{"place":7},{"place":3},"discard","discard",{"place":4}],`
+  end = `"had_seen_rolls":false,"is_sent":false}`
+  expect tab.stored(:tab, "game") == start + `"held_tally":{"won":0,"lost":0,"tied":0},` + end
+  tab.click("Skip to the finish")
+  expect tab.stored(:tab, "game") == start + end
 }

@@ -5,26 +5,26 @@ import ./hindsight
 import ./playback
 import ./progress { Progress }
 import ./ramp { Drops, Move, Section }
-import ./record { Tally }
+import ./friend { Friend }
 import ./rival { Rival }
 import ./saved
 
 pub type Cursor = pointer | focus
 data Aim { cursor: Cursor, section: Section }
 
-var opening = saved.opening_game()
-pub var current = @opening.replayed()
-var tally_before_race = @opening.held_tally
-pub var had_seen_rolls = @opening.had_seen_rolls
-var is_sent = @opening.is_sent
+pub var progress = saved.opening_game()
+
+// This is always `progress`, replayed. It's kept, or each move would have the rival think through
+// all of its earlier ones again.
+pub var current = @progress.replayed()
 
 // The cursors that are on a section, in the order that they got there.
 var aims: List<Aim> = []
 
-pub live number = @opening.number
+pub live number = @progress.number
 
 // Who has your lane, if this is a result that you're only watching.
-pub live watched = @opening.answer
+pub live watched = @progress.answer
 pub live your_title: Text = @watched?.name else "You"
 
 // Who new rolls are played against.
@@ -34,27 +34,24 @@ pub live computer_rival = if @current.rival is :computer(level) {
   saved.preferred_rival
 }
 
-live progress = Progress {
-  ..@opening,
-  moves: @current.your_moves(),
-  held_tally: @held_tally,
-  had_seen_rolls: @had_seen_rolls,
-  is_sent: @is_sent,
-}
-
 pub live race = @current.race()
 pub live is_unfinished = not @current.turns.is_empty() and not @current.is_built()
 
+live has_raced = @race is not none and @watched is none
+
 // A race against a friend that counted can't be had again, since you now know its rolls.
-live is_counted = @race is not none and @watched is none and not @had_seen_rolls
-pub live has_unsent_result = @is_counted and @current.rival is :friend(_) and not @is_sent
+pub live would_lose_result = @has_raced
+  and @progress.challenger is not none
+  and not @progress.had_seen_rolls
+  and not @progress.is_sent
 
-// A race is counted as it starts, so the record is held back until its result has been seen.
-live held_tally: Tally? = if playback.has_result { none } else { @tally_before_race }
-pub live shown_tally = @held_tally else saved.results.against(@current.rival)
+pub live shown_tally = @progress.held_tally else saved.results.against(@current.rival)
 
-// This outlasts a reload, though the race is then played again.
-pub live knows_own_result = @race is not none and @held_tally is none and @watched is none
+// Unlike `playback.has_result`, this outlasts a reload, though the race is then played again.
+pub live knows_own_result = @has_raced and not @progress.is_holding_result()
+
+// Who "Send the result" answers, for as long as that's offered.
+pub live challenger_to_answer: Friend? = if @knows_own_result { @progress.challenger } else { none }
 
 pub live best_ramp: Drops? = if playback.has_result {
   hindsight.fastest_ramp(deal.course(@number), deal.rolls(@number))
@@ -96,14 +93,15 @@ fn play(move: Move) {
 
 fn take_turn(move: Move) {
   if not @current.play(move) { return }
+  @progress.moves = @current.your_moves()
 
   // A filled section's button is disabled, so it may never hear the focus leave.
   if move is :place(section) { @aims.retain(it => it != Aim { cursor: :focus, section }) }
 
   // Leaving a race that's under way doesn't get you out of its result, even if you close the tab.
   if @current.race() is some(started) {
-    @tally_before_race = saved.results.against(@current.rival)
-    @had_seen_rolls = saved.results.has_seen(@number)
+    @progress.held_tally = saved.results.against(@current.rival)
+    @progress.had_seen_rolls = saved.results.has_seen(@number)
     saved.add_result(@number, @current.rival, started.outcome())
   }
 }
@@ -129,24 +127,23 @@ pub fn note_seen() {
   if @race is not none { saved.note_seen(@number) }
 }
 
-pub fn note_sent() { @is_sent = true }
+pub fn note_result_shown() { @progress.held_tally = none }
+
+pub fn note_sent() { @progress.is_sent = true }
 
 pub fn start_new(opponent: Rival) {
   saved.prefer(opponent)
   start(saved.random_game(opponent))
 }
 
-pub fn is_showing(linked: Progress) -> Bool { @opening.is_same_game(linked) }
+pub fn is_showing(linked: Progress) -> Bool { @progress.is_same_game(linked) }
 
 pub fn retry() {
-  start(Progress { number: @number, rival: @computer_rival, challenger: @opening.challenger })
+  start(Progress { number: @number, computer: @computer_rival, challenger: @progress.challenger })
 }
 
 pub fn start(next: Progress) {
-  @tally_before_race = next.held_tally
-  @had_seen_rolls = next.had_seen_rolls
-  @is_sent = next.is_sent
-  @opening = next
+  @progress = next
   @current = next.replayed()
   playback.reset()
   router.replace("/")

@@ -72,7 +72,7 @@ task follow_link {
 }
 
 fn offer(linked: Progress) {
-  second = linked.opponent().title()
+  second = linked.rival().title()
   detail = if linked.answer is some(player) {
     "The link is to the result of game {linked.number}, between {second} and {player.name}."
   } else {
@@ -93,7 +93,7 @@ fn may_leave(detail: Text = "") -> Bool {
   }
 
   // The rival may have finished, and the race started, while that question was open.
-  not session.has_unsent_result or await ask("Leave without sending the result?", detail, "Stay")
+  not session.would_lose_result or await ask("Leave without sending the result?", detail, "Stay")
 }
 
 fn ask(question: Text, detail: Text, decline: Text) -> Bool {
