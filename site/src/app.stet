@@ -1,8 +1,9 @@
 import ./footer { Footer }
 import ./graph { Graph }
 import ./keys
+import ./leaving
+import ./opening
 import ./race_panel { RacePanel }
-import ./saved
 import ./session
 import ./slots { Slots }
 import ./stage { Stage }
@@ -11,7 +12,7 @@ import ./turn_panel { TurnPanel }
 
 // Whatever replaces the game has asked whether it may, unless it only reopens the tab's own game.
 claim before session.start(next) {
-  top_bar.may_leave returned true or saved.opening_game returned next
+  leaving.may_leave returned true or opening.tabs_game returned next
 }
 
 view Page() {

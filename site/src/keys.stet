@@ -1,8 +1,8 @@
 // The keyboard's shortcuts.
 import widgets/shortcuts { Command }
+import ./opening
 import ./ramp { Move, section_count }
 import ./session
-import ./top_bar
 
 type Shortcut = play(Move) | new_game
 
@@ -30,6 +30,6 @@ pub fn press(event: KeyEvent) {
   shortcut = @listener.press(event, @commands) else return
   match shortcut {
     :play(move) => session.play_by_key(event, move)
-    :new_game => if not event.repeat { top_bar.ask_for_new_game(session.computer_rival) }
+    :new_game => if not event.repeat { opening.new_game(session.computer_rival) }
   }
 }

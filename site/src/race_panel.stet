@@ -1,11 +1,11 @@
 // The panel beside the board once both ramps are full.
 import ./die { Die }
+import ./opening
 import ./physics { Run }
 import ./playback
 import ./race { Race }
 import ./roll_list { RollList }
 import ./session
-import ./top_bar
 import ./words
 
 pub view RacePanel(shown: Race) {
@@ -93,12 +93,12 @@ view Afterward() {
       />
     </div>
     if session.watched is none {
-      <button on.click={top_bar.ask_to_retry()}>"Retry these rolls"</button>
+      <button on.click={opening.retry()}>"Retry these rolls"</button>
     }
     // If the footer has "Send the result", that's the bright button.
     <button
       class.primary={session.challenger_to_answer is none}
-      on.click={top_bar.ask_for_new_game(session.computer_rival)}
+      on.click={opening.new_game(session.computer_rival)}
     >
       "Play new rolls"
     </button>

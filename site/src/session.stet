@@ -1,18 +1,17 @@
 // The game that's on the screen.
-import router
 import ./deal
+import ./friend { Friend }
 import ./hindsight
+import ./opening
 import ./playback
 import ./progress { Progress }
 import ./ramp { Drops, Move, Section }
-import ./friend { Friend }
-import ./rival { Rival }
 import ./saved
 
 pub type Cursor = pointer | focus
 data Aim { cursor: Cursor, section: Section }
 
-pub var progress = saved.opening_game()
+pub var progress = opening.tabs_game()
 
 // This is always `progress`, replayed. It's kept, or each move would have the rival think through
 // all of its earlier ones again.
@@ -35,15 +34,9 @@ pub live computer_rival = if @current.rival is :computer(level) {
 }
 
 pub live race = @current.race()
-pub live is_unfinished = not @current.turns.is_empty() and not @current.is_built()
 
-live has_raced = @race is not none and @watched is none
-
-// A race against a friend that counted can't be had again, since you now know its rolls.
-pub live would_lose_result = @has_raced
-  and @progress.challenger is not none
-  and not @progress.had_seen_rolls
-  and not @progress.is_sent
+// Whether a race of your own has started, and not just one that you're watching.
+pub live has_raced = @race is not none and @watched is none
 
 pub live shown_tally = @progress.held_tally else saved.results.against(@current.rival)
 
@@ -131,20 +124,8 @@ pub fn note_result_shown() { @progress.held_tally = none }
 
 pub fn note_sent() { @progress.is_sent = true }
 
-pub fn start_new(opponent: Rival) {
-  saved.prefer(opponent)
-  start(saved.random_game(opponent))
-}
-
-pub fn is_showing(linked: Progress) -> Bool { @progress.is_same_game(linked) }
-
-pub fn retry() {
-  start(Progress { number: @number, computer: @computer_rival, challenger: @progress.challenger })
-}
-
 pub fn start(next: Progress) {
   @progress = next
   @current = next.replayed()
   playback.reset()
-  router.replace("/")
 }
