@@ -63,6 +63,8 @@
 .answer .name { flex-direction: column; align-items: stretch; gap: 0.125rem }
 .seen { margin: -0.4rem 0; color: var(--player); font-weight: 700 }
 
+/* Both of the next two widths are `stacked_layout` in in_sight.stet, which lists its other copies. */
+
 /* The panel scrolls in a short window, but its links stay in sight. */
 @media (width > 860px) {
   .panel { gap: 0.875rem; padding-bottom: 0; scroll-padding-bottom: 9rem }

@@ -1,5 +1,6 @@
 import ./footer { Footer }
 import ./graph { Graph }
+import ./in_sight
 import ./keys
 import ./leaving
 import ./opening
@@ -18,7 +19,7 @@ claim before session.start(next) {
 view Page() {
   <main class="game dark" on.keydown={keys.press(event)}>
     <TopBar/>
-    <section id="board" class="board" aria-label="The ramps">
+    <section id={in_sight.board_id} class="board" aria-label="The ramps">
       <Slots/>
       <Stage/>
       if session.race is some(race) { <Graph key={race} shown={race}/> }

@@ -3,6 +3,7 @@ import browser
 import storage
 import widgets/toasts
 import ./friend { Friend }
+import ./in_sight
 import ./links { Link }
 import ./names
 import ./session
@@ -19,7 +20,7 @@ pub view Footer() {
       if tally.tied > 0 { ", {tally.tied} tied" }
     </span>
     if session.challenger_to_answer is some(challenger) {
-      <div id="answer" class="answer">
+      <div id={in_sight.answer_id} class="answer">
         <NameField/>
         <button class="primary" on.click={await send_result(challenger)}>"Send the result"</button>
       </div>

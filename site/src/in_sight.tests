@@ -106,6 +106,24 @@ test "any result comes into sight from wherever the page was, and so does the ga
   screen.expect_sections(tab)
 }
 
+test "the layout and the scrolling all change at the same width" {
+  set_time_limit(120s)
+  (width, is_stacked) = each((860, true), (861, false))
+  tab = Screen { width, height: 400 }.open("/?game=3&rival=bernoulli")
+  (board, panel) = (tab.bounding_box(css(".board")), tab.bounding_box(css(".panel")))
+  expect (panel.y > board.y) == is_stacked
+
+  // These are the rules in stage.css and turn_panel.css.
+  expect (tab.bounding_box(css("#stage")).height == 224.0) == is_stacked
+  (roll, words) = (tab.bounding_box(css(".roll")), tab.bounding_box(css(".hand h2")))
+  expect (words.x > roll.x) == is_stacked
+
+  play_by_keys(tab, winning_moves)
+  wait(9s)
+  expect tab.is_visible("You win by 0.228 s")
+  expect (tab.bounding_box(css("h1")).y < 0.0) == is_stacked
+}
+
 test "the help opens with its title and its button in sight, and scrolls to its last line" {
   screen = each(phone, small_phone, phone_on_its_side, laptop)
   tab = screen.open("/")

@@ -1,4 +1,5 @@
 // The race's clock. The race is already decided when it starts, and this only plays it back.
+import ./in_sight
 import ./session
 
 // The clock starts below zero, which holds the balls at the top for a moment.
@@ -43,9 +44,7 @@ pub fn watch_again() {
   @clock_ms = start_ms
   @is_playing = true
   session.note_seen()
-
-  // On a phone, the board may have been scrolled away to reach the button.
-  Window.scroll_into_view("board")
+  in_sight.show_board()
 }
 
 pub fn pause_at(ms: Int) {

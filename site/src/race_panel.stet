@@ -1,5 +1,6 @@
 // The panel beside the board once both ramps are full.
 import ./die { Die }
+import ./in_sight
 import ./opening
 import ./physics { Run }
 import ./playback
@@ -11,13 +12,13 @@ import ./words
 pub view RacePanel(shown: Race) {
   opponent = session.current.rival
 
-  <div id="verdict" role="status">
+  <div id={in_sight.verdict_id} role="status">
     if playback.has_result {
       <h2
         class="verdict"
         class.you={shown.outcome() == :won}
         class.rival={shown.outcome() == :lost}
-        on.mount={bring_result_into_sight()}
+        on.mount={in_sight.show_result()}
       >
         {words.verdict(opponent, shown, watched: session.watched?.name)}
       </h2>
@@ -28,7 +29,7 @@ pub view RacePanel(shown: Race) {
       </h2>
     }
   </div>
-  <div id="clocks" class="clocks">
+  <div id={in_sight.clocks_id} class="clocks">
     <div class="clock you"><Stopwatch owner={session.your_title} run={shown.yours}/></div>
     <div class="clock rival"><Stopwatch owner={opponent.title()} run={shown.rivals}/></div>
   </div>
@@ -39,14 +40,6 @@ pub view RacePanel(shown: Race) {
   } else {
     <button on.click={playback.finish()}>"Skip to the finish"</button>
   }
-}
-
-fn bring_result_into_sight() {
-  // In a wider window, style.css puts the panel beside the board.
-  if not Window.matches_media("(max-width: 860px)") { return }
-
-  // If these don't all fit, the later ones stay in sight.
-  for id in ["clocks", "stage", "answer", "verdict"] { Window.scroll_into_view(id) }
 }
 
 view Stopwatch(owner: Str, run: Run) {

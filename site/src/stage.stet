@@ -4,6 +4,7 @@ import ./balls { Lane }
 import ./bonus_labels
 import ./colors
 import ./columns
+import ./in_sight
 import ./painter { Painter, Sheet }
 import ./playback
 import ./rails
@@ -17,7 +18,7 @@ pub view Stage() {
     <p class="prompt"><span>"↑ Where will your {roll} go?"</span></p>
   }
   <canvas
-    id="stage"
+    id={in_sight.stage_id}
     class.aiming={session.aim is not none}
     role="presentation"
     on.mount={await keep_painted(element)}

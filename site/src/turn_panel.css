@@ -23,6 +23,7 @@ h2 { font-size: 1.3rem }
 
 @keyframes tumble { from { opacity: 0; rotate: -200deg; scale: 0.4; translate: -3rem -0.5rem } }
 
+/* This width is `stacked_layout` in in_sight.stet, which lists its other copies. */
 @media (max-width: 860px) {
   .hand { grid-template-columns: auto 1fr; gap: 0.5rem 1rem; text-align: start }
   .roll { --die-size: 5.5rem; grid-row: span 2; align-self: center; margin: 0 }
