@@ -106,6 +106,16 @@ test "any result comes into sight from wherever the page was, and so does the ga
   screen.expect_sections(tab)
 }
 
+test "watching a race again brings the board back into sight" {
+  tab = small_phone.open("/?game=3&rival=bernoulli")
+  finish_game(tab, winning_moves)
+  scroll_page(tab, 2000.0)
+  expect tab.bounding_box(css(".board")).y < 0.0
+  tab.click("Watch again")
+  wait(1s)
+  expect small_phone.holds(tab.bounding_box(css(".board")))
+}
+
 test "the layout and the scrolling all change at the same width" {
   set_time_limit(120s)
   (width, is_stacked) = each((860, true), (861, false))

@@ -2,6 +2,7 @@
 import router
 import widgets/toasts
 import ./deal
+import ./in_sight
 import ./leaving
 import ./links
 import ./progress { Progress }
@@ -65,6 +66,8 @@ fn offer(linked: Progress) {
 
 fn open(next: Progress) {
   session.start(next)
+  session.note_seen()
+  in_sight.show_board()
   clear_address()
 }
 

@@ -1,5 +1,4 @@
 // The race's clock. The race is already decided when it starts, and this only plays it back.
-import ./in_sight
 import ./session
 
 // The clock starts below zero, which holds the balls at the top for a moment.
@@ -40,11 +39,9 @@ pub fn finish() {
   session.note_result_shown()
 }
 
-pub fn watch_again() {
+pub fn rewind() {
   @clock_ms = start_ms
   @is_playing = true
-  session.note_seen()
-  in_sight.show_board()
 }
 
 pub fn pause_at(ms: Int) {
@@ -53,6 +50,6 @@ pub fn pause_at(ms: Int) {
 }
 
 pub fn reset() {
-  watch_again()
+  rewind()
   @has_result = false
 }

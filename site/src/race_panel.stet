@@ -75,7 +75,7 @@ view Hindsight(your_ms: Int) {
 view Afterward() {
   <div class="afterward">
     <div class="replay">
-      <button class="small" on.click={playback.watch_again()}>"Watch again"</button>
+      <button class="small" on.click={watch_again()}>"Watch again"</button>
       <input
         type="range"
         aria-label="Race time in milliseconds"
@@ -96,4 +96,10 @@ view Afterward() {
       "Play new rolls"
     </button>
   </div>
+}
+
+fn watch_again() {
+  playback.rewind()
+  session.note_seen()
+  in_sight.show_board()
 }

@@ -115,7 +115,8 @@ task save_progress {
   saved.keep(@progress)
 }
 
-// Playing a race back shows its rolls, whether it's your own or one that you're watching.
+// Playing a race back shows its rolls, whether it's your own or one that you're watching. A game
+// that has no race yet is left out of the record.
 pub fn note_seen() {
   if @race is not none { saved.note_seen(@number) }
 }
@@ -124,6 +125,7 @@ pub fn note_result_shown() { @progress.held_tally = none }
 
 pub fn note_sent() { @progress.is_sent = true }
 
+// This only swaps the game. opening.stet asks first, and sees to the record, scrolling and address.
 pub fn start(next: Progress) {
   @progress = next
   @current = next.replayed()
