@@ -17,15 +17,15 @@ live known_until = if session.race is some(race) {
 }
 
 pub view Graph(shown: Race) {
-  your = if session.watched is some(player) { "{player.name}'s" } else { "your" }
+  player = session.player
 
   <figure class.opening={not playback.has_result}>
     <figcaption>
       <span class="title">
         <b>"Where the time was won"</b>
-        <span class="wide-only">" · the lead, and {your} gain in each section"</span>
+        <span class="wide-only">" · the lead, and {player.possessive()} gain in each section"</span>
       </span>
-      <span class="you">"▲ {session.your_title} ahead"</span>
+      <span class="you">"▲ {player.title()} ahead"</span>
       <span class="rival">"▼ {session.current.rival.title()} ahead"</span>
     </figcaption>
     <canvas
@@ -34,7 +34,7 @@ pub view Graph(shown: Race) {
       aria-label="The lead along the course, in seconds"
       on.mount={await keep_painted(element, lead.samples(shown))}
     ></canvas>
-    <ol aria-label="Seconds that {session.watched?.name else "you"} gained in each section">
+    <ol aria-label="Seconds that {player.mention()} gained in each section">
       for section in 0..section_count {
         gain_ms = shown.gain_ms(section)
         if F64(section + 1) <= @known_until {

@@ -10,7 +10,7 @@ import ./session
 import ./words
 
 pub view RacePanel(shown: Race) {
-  opponent = session.current.rival
+  (player, opponent) = (session.player, session.current.rival)
 
   <div id={in_sight.verdict_id} role="status">
     if playback.has_result {
@@ -20,9 +20,9 @@ pub view RacePanel(shown: Race) {
         class.rival={shown.outcome() == :lost}
         on.mount={in_sight.show_result()}
       >
-        {words.verdict(opponent, shown, watched: session.watched?.name)}
+        {words.verdict(player, opponent, shown)}
       </h2>
-      <p class="muted">{words.story(opponent, shown, watched: session.watched?.name)}</p>
+      <p class="muted">{words.story(player, opponent, shown)}</p>
     } else {
       <h2>
         if playback.clock_ms < 0.0 { "Ready…" } else { "They're off!" }
@@ -30,7 +30,7 @@ pub view RacePanel(shown: Race) {
     }
   </div>
   <div id={in_sight.clocks_id} class="clocks">
-    <div class="clock you"><Stopwatch owner={session.your_title} run={shown.yours}/></div>
+    <div class="clock you"><Stopwatch owner={player.title()} run={shown.yours}/></div>
     <div class="clock rival"><Stopwatch owner={opponent.title()} run={shown.rivals}/></div>
   </div>
   if playback.has_result {
@@ -54,8 +54,7 @@ view Stopwatch(owner: Str, run: Run) {
 view Hindsight(your_ms: Int) {
   best = session.best_ramp else return
   best_ms = physics.run(session.current.course, best).total_ms()
-  you = session.watched?.name else "you"
-  yours = if session.watched is none { "yours" } else { "{you}'s" }
+  (you, yours) = (session.player.mention(), session.player.possessive_alone())
 
   <div class="hindsight">
     <b>"The fastest ramp in hindsight"</b>

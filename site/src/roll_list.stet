@@ -6,7 +6,7 @@ import ./session
 
 // This shows rolls that weren't dealt, so it's only for a race whose result is known.
 pub view RollList() {
-  (you, opponent) = (session.your_title, session.current.rival.title())
+  (you, opponent) = (session.player.title(), session.current.rival.title())
 
   <div class="rolls">
     <b id="rolls-title">"Where each roll went"</b>

@@ -4,6 +4,7 @@ import ./friend { Friend }
 import ./hindsight
 import ./opening
 import ./playback
+import ./player { Player }
 import ./progress { Progress }
 import ./ramp { Drops, Move, Section }
 import ./saved
@@ -24,7 +25,7 @@ pub live number = @progress.number
 
 // Who has your lane, if this is a result that you're only watching.
 pub live watched = @progress.answer
-pub live your_title: Text = @watched?.name else "You"
+pub live player: Player = if @watched is some(answer) { :watched(answer.name) } else { :you }
 
 // Who new rolls are played against.
 pub live computer_rival = if @current.rival is :computer(level) {

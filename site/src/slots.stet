@@ -7,16 +7,14 @@ import ./session
 import ./words
 
 pub view Slots() {
-  your = if session.watched is some(player) { "{player.name}'s" } else { "Your" }
-
   <div class="sections signs">
     <span></span>
     for section, surface in session.current.course key section {
       <Sign section={section} surface={surface}/>
     }
   </div>
-  <div class="sections you" role="group" aria-label="{your} ramp">
-    <span class="owner">{session.your_title}</span>
+  <div class="sections you" role="group" aria-label="{session.player.title_possessive()} ramp">
+    <span class="owner">{session.player.title()}</span>
     for section in 0..section_count { <YourSlot section={section}/> }
   </div>
   <div class="sections rival" role="group" aria-label="{session.current.rival.title()}'s ramp">

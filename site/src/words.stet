@@ -3,6 +3,7 @@ import ./game { Turn }
 import ./lead
 import ./opponent { Opponent }
 import ./physics { Course, Crossing, Energy, Run, Surface }
+import ./player { Player }
 import ./race { FilledOn, Race }
 import ./ramp { Drops, Section }
 
@@ -35,8 +36,7 @@ pub fn rivals_move(rival: Opponent, turn: Turn) -> Text {
   "{level.title} tried {turn.forecasts.size} moves against {futures}, and {deed}."
 }
 
-// `watched` names the player in your lane, if that isn't you.
-pub fn verdict(rival: Opponent, finished: Race, watched: Text? = none) -> Text {
+pub fn verdict(player: Player, rival: Opponent, finished: Race) -> Text {
   margin = if finished.has_tie_break() {
     "on the tie-break"
   } else {
@@ -44,23 +44,22 @@ pub fn verdict(rival: Opponent, finished: Race, watched: Text? = none) -> Text {
   }
 
   match finished.outcome() {
-    :won if watched is some(name) => "{name} wins {margin}"
-    :won => "You win {margin}"
+    :won => "{player.title()} {player.verb("win")} {margin}"
     :lost => "{rival.title()} wins {margin}"
     :tied => "A dead heat"
   }
 }
 
 // Says where the race was won, and how.
-pub fn story(rival: Opponent, finished: Race, watched: Text? = none) -> Text {
+pub fn story(player: Player, rival: Opponent, finished: Race) -> Text {
   claim never panics
 
   if finished.yours == finished.rivals { return "Identical ramps always tie." }
-  if finished.has_tie_break() { return tie_break_story(rival, finished, watched) }
+  if finished.has_tie_break() { return tie_break_story(player, rival, finished) }
   section =
     lead.deciding_section(finished) else return "The ramps differ, but not by a millisecond."
   if finished.outcome() == :won {
-    winners_story(watched else "You", finished.course, finished.yours, finished.rivals, section)
+    winners_story(player.title(), finished.course, finished.yours, finished.rivals, section)
   } else {
     winners_story(rival.title(), finished.course, finished.rivals, finished.yours, section)
   }
@@ -69,23 +68,22 @@ pub fn story(rival: Opponent, finished: Race, watched: Text? = none) -> Text {
 // Ramps are called identical just when they are, and any other tie is said to be between two that
 // differ.
 pub proof fn ties_are_told_apart(
+  player: Player,
   rival: Opponent,
-  watched: Text?,
   course: Course,
   yours: Drops,
   rivals: Drops,
   filled_on: FilledOn,
 ) {
   spec finished = Race(course, yours, rivals, filled_on)
-  claim (story(rival, finished, watched: watched) == "Identical ramps always tie.")
-    == (yours == rivals)
-  claim (story(rival, finished, watched: watched) == "The ramps differ, but not by a millisecond.")
+  claim (story(player, rival, finished) == "Identical ramps always tie.") == (yours == rivals)
+  claim (story(player, rival, finished) == "The ramps differ, but not by a millisecond.")
     == (yours != rivals and finished.outcome() == :tied)
 }
 
 // The winner is named first.
-fn tie_break_story(rival: Opponent, finished: Race, watched: Text?) -> Text {
-  (you, your) = if watched is some(name) { (name, "their") } else { ("you", "your") }
+fn tie_break_story(player: Player, rival: Opponent, finished: Race) -> Text {
+  (you, your) = (player.mention(), player.possessive_pronoun())
   (yours, rivals) = (finished.filled_on.yours, finished.filled_on.rivals)
   fillings = if finished.outcome() == :won {
     "{you} filled {your} ramp on roll {yours}, and {rival.title()} on roll {rivals}"

@@ -8,13 +8,13 @@ const smooth: Course = List.filled(8, Surface.smooth)
 test "the story points out a win by the longer track" {
   // The first four sections gain 81, 77, 81 and 83 ms.
   finished = Race(smooth, [6, 5, 4, 3, 2, 2, 1, 1], List.filled(8, 3), filled_together)
-  expect story(:computer(:newton), finished)
+  expect story(:you, :computer(:newton), finished)
     == "You gained the most in section 4, by arriving faster. The longer track won."
 }
 
 test "a track that's no longer than the other isn't called so" {
   finished = Race(smooth, [1, 3, 3, 3, 3, 3, 3, 6], [6, 3, 3, 3, 3, 3, 3, 1], filled_together)
-  expect story(:computer(:newton), finished)
+  expect story(:you, :computer(:newton), finished)
     == "Newton gained the most in section 1, with a 6 against a 1."
 }
 
@@ -22,7 +22,7 @@ test "a gain that came from the drop isn't put down to arriving a little faster"
   // Section 8 gains 169 ms, and the faster arrival is worth only 27 ms of that.
   finished =
     Race(deal.course(52), [5, 4, 1, 3, 3, 4, 2, 6], [6, 4, 5, 4, 3, 3, 2, 1], filled_together)
-  expect story(:computer(:newton), finished)
+  expect story(:you, :computer(:newton), finished)
     == "Newton gained the most in section 8, with a 1 against a 6."
 }
 
@@ -50,7 +50,7 @@ test "no cause was worth more than the one that the story names" (
     ),
   ]
 
-  told = story(:computer(:newton), finished)
+  told = story(:you, :computer(:newton), finished)
   named = worths.filter(((cause, _)) => told.contains("section {section + 1}, {cause}."))
   expect named.size == 1
   for (_, others) in worths {
@@ -68,8 +68,8 @@ fn saved_ms(before: Crossing, after: Crossing) -> Int { before.rolling_ms - afte
 test "a tie between different ramps doesn't call them identical" {
   // Both take 3.754 s.
   finished = Race(smooth, [6, 5, 4, 3, 3, 1, 2, 1], [6, 5, 4, 3, 3, 2, 2, 1], filled_together)
-  expect verdict(:computer(:newton), finished) == "A dead heat"
-  expect story(:computer(:newton), finished) == "The ramps differ, but not by a millisecond."
+  expect verdict(:you, :computer(:newton), finished) == "A dead heat"
+  expect story(:you, :computer(:newton), finished) == "The ramps differ, but not by a millisecond."
 }
 
 test "a speed looks within a slow zone's limit just when the bonus is paid" (
