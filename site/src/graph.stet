@@ -3,7 +3,7 @@ import browser
 import ./colors
 import ./columns
 import ./lead { Sample }
-import ./painter { Painter, Point, Sheet }
+import ./painter { Painter, Point }
 import ./playback
 import ./race { Race }
 import ./ramp { section_count }
@@ -32,7 +32,7 @@ pub view Graph(shown: Race) {
       id="graph"
       role="img"
       aria-label="The lead along the course, in seconds"
-      on.mount={await keep_painted(element, lead.samples(shown))}
+      on.mount={await follow_race(element, lead.samples(shown))}
     ></canvas>
     <ol aria-label="Seconds that {player.mention()} gained in each section">
       for section in 0..section_count {
@@ -47,16 +47,14 @@ pub view Graph(shown: Race) {
   </figure>
 }
 
-fn keep_painted(element: HTMLCanvasElement, samples: List<Sample>) {
-  var painted: (F64, Sheet)? = none
-  loop {
-    _ = await Window.next_frame()
-    wanted = (@known_until, painter.sheet_of(element))
-    if wanted == painted { continue }
-    canvas = painter.prepare(element) else return
-    paint(canvas, samples.filter(sample => sample.along <= wanted.0))
-    painted = wanted
-  }
+// The race is fixed, so all that changes in the picture is how far along the course it's known.
+fn follow_race(element: HTMLCanvasElement, samples: List<Sample>) {
+  await painter.keep_painted(
+    element,
+    @known_until,
+    (_, _) => @known_until,
+    (canvas, reach) => paint(canvas, samples.filter(sample => sample.along <= reach)),
+  )
 }
 
 // `most_ms` is the lead at the top of the graph, and `least_ms` is the one at the bottom.

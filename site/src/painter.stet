@@ -23,9 +23,9 @@ task count_wipes {
 
 // What a canvas is painted on, so a new one has to be painted again. Its size is in CSS pixels, and
 // `pixel_ratio` is how many of the screen's pixels go across each.
-pub data Sheet { width: F64, height: F64, pixel_ratio: F64, wipe_count: Int }
+data Sheet { width: F64, height: F64, pixel_ratio: F64, wipe_count: Int }
 
-pub fn sheet_of(canvas: HTMLCanvasElement) -> Sheet {
+fn sheet_of(canvas: HTMLCanvasElement) -> Sheet {
   Sheet {
     width: F64(canvas.client_width),
     height: F64(canvas.client_height),
@@ -40,9 +40,35 @@ pub type Painter {
   pub readonly height: F64,
 }
 
+// Paints only when the picture or its sheet has changed, so a still one costs next to nothing. At
+// each frame, `advance` is given the last picture and the milliseconds since, and gives the next.
+pub fn keep_painted<Picture: Equal + Copy + Owned>(
+  element: HTMLCanvasElement,
+  take first: Picture,
+  advance: fn(Picture, F64) -> Picture,
+  paint: fn(Painter, Picture),
+) {
+  var shown = first
+  var shown_sheet: Sheet? = none
+  var last_frame = 0.0
+  loop {
+    now = await Window.next_frame()
+    next = advance(shown, now - last_frame)
+    last_frame = now
+
+    sheet = sheet_of(element)
+    if next == shown and sheet == shown_sheet { continue }
+
+    // If the browser has no pen to give, the page does without, and asks again at the next change.
+    if prepare(element, sheet) is some(canvas) { paint(canvas, next) }
+    shown = next
+    shown_sheet = sheet
+  }
+}
+
 // Wipes the canvas, and gives it as many pixels as it covers on the screen.
-pub fn prepare(canvas: HTMLCanvasElement) -> Painter? {
-  Sheet { width, height, pixel_ratio, .. } = sheet_of(canvas)
+fn prepare(canvas: HTMLCanvasElement, sheet: Sheet) -> Painter? {
+  Sheet { width, height, pixel_ratio, .. } = sheet
   canvas.width = (width * pixel_ratio).round().to_int_clamped(1, 16_384)
   canvas.height = (height * pixel_ratio).round().to_int_clamped(1, 16_384)
   pen = try canvas.get_context("2d")

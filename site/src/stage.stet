@@ -5,7 +5,7 @@ import ./bonus_labels
 import ./colors
 import ./columns
 import ./in_sight
-import ./painter { Painter, Sheet }
+import ./painter { Painter }
 import ./playback
 import ./rails
 import ./scene { Scene, Track }
@@ -21,7 +21,7 @@ pub view Stage() {
     id={in_sight.stage_id}
     class.aiming={session.aim is not none}
     role="presentation"
-    on.mount={await keep_painted(element)}
+    on.mount={await painter.keep_painted(element, current_scene(), next_scene, paint)}
     on.pointermove={session.aim_at(:pointer, columns.section_at(event.width, event.x))}
     on.pointerleave={session.aim_at(:pointer, none)}
     on.click={place_under(event)}
@@ -34,26 +34,11 @@ fn place_under(event: PointerEvent) {
   }
 }
 
-// This only paints a frame that differs from the last, so a still picture costs next to nothing.
-fn keep_painted(element: HTMLCanvasElement) {
-  var shown = current_scene()
-  var shown_sheet: Sheet? = none
-  var last_frame = 0.0
-  loop {
-    now = await Window.next_frame()
-    var next = current_scene()
-    if not Window.matches_media("(prefers-reduced-motion: reduce)") {
-      next.trail(shown, now - last_frame)
-    }
-
-    last_frame = now
-
-    sheet = painter.sheet_of(element)
-    if next == shown and sheet == shown_sheet { continue }
-    if painter.prepare(element) is some(canvas) { paint(canvas, next) }
-    shown = next
-    shown_sheet = sheet
-  }
+// The tracks bend toward their new shapes, and don't jump.
+fn next_scene(shown: Scene, elapsed_ms: F64) -> Scene {
+  var next = current_scene()
+  if not Window.matches_media("(prefers-reduced-motion: reduce)") { next.trail(shown, elapsed_ms) }
+  next
 }
 
 fn current_scene() -> Scene {
