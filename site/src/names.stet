@@ -14,15 +14,15 @@ pub fn capped(typed: Str) -> Text {
   "{typed[..start]}{unicode.first_graphemes(typed[start..], max_characters)}"
 }
 
-fn is_unseen(c: Char) -> Bool {
+fn is_invisible(c: Char) -> Bool {
   is_control_code = c is '\u{0}'..='\u{1f}' | '\u{7f}'..='\u{9f}'
   c.is_space() or is_control_code or unicode.is_default_ignorable(c)
 }
 
 // The page calls its own player "You", so nobody else can be called that.
 fn is_no_name(name: Str) -> Bool {
-  seen = unicode.split_where(name, is_unseen).join("")
-  seen.is_empty() or unicode.equals_no_case(seen, "You")
+  visible = unicode.split_where(name, is_invisible).join("")
+  visible.is_empty() or unicode.equals_no_case(visible, "You")
 }
 
 pub fn tidied(typed: Str, if_unnamed: Str) -> Text {
@@ -32,5 +32,8 @@ pub fn tidied(typed: Str, if_unnamed: Str) -> Text {
   }
 
   name: Text = unicode.trim(capped(plain))
+
+  // Invisible characters use up the 16, so the cut can change how a name reads. With a long run of
+  // them at the dots, "Yo…u" reads as "You" only in full, and "You…ng" only once it's cut.
   if is_no_name(typed) or is_no_name(name) { if_unnamed } else { name }
 }

@@ -25,7 +25,7 @@ test "a name that's passed on stays the same" (typed: Text) {
 }
 
 // Some spaces, control codes and default-ignorable characters, from Unicode's own lists.
-const unseen: List<Text> = [
+const invisible: List<Text> = [
   "", " ", "\t", "\u{a0}", "\u{2028}", "\u{3000}", "\u{0}", "\u{1b}", "\u{7f}", "\u{9f}", "\u{ad}",
   "\u{34f}", "\u{115f}", "\u{180e}", "\u{200b}", "\u{200d}", "\u{202e}", "\u{2060}", "\u{3164}",
   "\u{fe0f}", "\u{feff}", "\u{ffa0}", "\u{e0041}",
@@ -34,8 +34,8 @@ const unseen: List<Text> = [
 // Puts one of those before, between and after the letters.
 fn padded(letters: Str, seed: Int) -> Text {
   var rng = random.new(seed)
-  var name = unseen[rng.below(unseen.size)]
-  for letter in letters.chars { name += "{letter}{unseen[rng.below(unseen.size)]}" }
+  var name = invisible[rng.below(invisible.size)]
+  for letter in letters.chars { name += "{letter}{invisible[rng.below(invisible.size)]}" }
   name
 }
 

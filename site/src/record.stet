@@ -9,6 +9,9 @@ const games_remembered = 200
 pub data Tally { won: Size = 0, lost: Size = 0, tied: Size = 0 }
 pub Tally is Json
 
+// The page never makes `recent_games` longer than 200, but storage can be edited by hand. A limit
+// on the type would make such a record unreadable, and lose its tallies. So it's read as it is, and
+// the claims about which games are remembered begin `if earlier.size <= 200`.
 pub data Record { tallies: Map<Text, Tally> = Map(), recent_games: List<GameNumber> = [] }
 pub Record is Json
 
