@@ -2,6 +2,7 @@
 """Drives the built site in Chromium, for what a test's tab can't do."""
 import base64, contextlib, functools, http.server, itertools, json, os, shutil, subprocess, tempfile
 import threading, time
+from concurrent.futures import ThreadPoolExecutor
 
 ANNS_MOVES, WINNING_MOVES = "12345678", "1326784dd5"
 
@@ -127,7 +128,7 @@ def a_page_that_back_revives_has_the_moves_made_since(tab):
     tab.expect_heading("Roll 3 is a 2")
 
 
-def a_link_that_cannot_be_copied_stays_on_the_page_and_counts_as_sent(tab):
+def a_link_that_cannot_be_copied_stays_and_counts_as_sent(tab):
     tab.open_challenge()
     tab.call("Browser.setPermission", permission={"name": "clipboard-write"}, setting="denied")
     tab.press(WINNING_MOVES)
@@ -254,15 +255,14 @@ def main():
     threading.Thread(target=server.serve_forever, daemon=True).start()
     origin = f"http://127.0.0.1:{server.server_port}"
 
-    with new_browser(origin) as tab:
+    # The first of these mostly waits, so it runs beside the rest, in a browser with no record.
+    with new_browser(origin) as tab, new_browser(origin) as fresh, ThreadPoolExecutor() as pool:
+        waiting = pool.submit(a_link_that_cannot_be_copied_stays_and_counts_as_sent, fresh)
         a_double_click_that_slips_plays_one_roll(tab)
         a_double_click_plays_one_roll_wherever_its_halves_land(tab)
         a_page_that_back_revives_has_the_moves_made_since(tab)
         every_canvas_comes_back_however_often_it_is_wiped(tab)
-
-    # A race only counts in a browser that hasn't seen its rolls.
-    with new_browser(origin) as tab:
-        a_link_that_cannot_be_copied_stays_on_the_page_and_counts_as_sent(tab)
+        waiting.result()
 
     # Chromium gives up on a GPU that keeps crashing, so each of these has its own.
     for is_raced in [True, False]:
