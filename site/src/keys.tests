@@ -1,5 +1,5 @@
-import test_tabs
-import ./playing { open_game, row }
+import test_tabs { wait }
+import ./playing { open_game, play_by_keys, row, winning_moves }
 
 with test_tabs
 
@@ -36,4 +36,11 @@ test "N starts a new game against the same rival" {
   tab.press("n")
   tab.click("Leave it")
   expect row(tab, "you") == "........" and tab.is_visible("Against Bernoulli: 0 won, 0 lost")
+}
+
+test "the game in README.md ends as it says" {
+  tab = open_game()
+  play_by_keys(tab, winning_moves)
+  wait(8s)
+  expect tab.is_visible("You win by 0.228 s")
 }
